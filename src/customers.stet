@@ -1,0 +1,25 @@
+// The companies that run the machines.
+import json { Json }
+import sql { Row }
+import server/db { Tx }
+import server/http { Created }
+import server/row
+import server/row_ids { Id }
+import server/verbs { Verbs }
+import ./access { Admin, Customers }
+import ./names { Name }
+
+pub fn add_routes(edit router: http.Router<Text>) { router.change("POST /customers", add_customer) }
+
+data NewCustomer is Json { name: Name }
+data Customer is Json, Row { id: Id<Customers>, name: Text }
+
+fn add_customer(admin: Admin, edit tx: Tx, new: NewCustomer) -> Created<Customer> {
+  Created(
+    row.required(
+      tx.execute_one<Customer>(
+        "insert into {access.editable_customers(admin)} (name) values ({new.name}) returning *"
+      )
+    )
+  )
+}

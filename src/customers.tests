@@ -1,0 +1,18 @@
+import keys
+import server/scenarios { anonymous }
+import ./scenes { admin, with_server, with_token }
+
+with scenarios
+with Keys, keys.KeyChecks = scenes.test_keys()
+
+test "the admin adds a customer, and a stranger can't" {
+  with_server(() => {
+    body = `{"name":"Molkerei Süd"}`
+    expect anonymous().post("/customers", body).status() == 401
+    expect with_token("eve", "a guess").post("/customers", body).status() == 401
+    expect admin().post("/customers", body).text_at("name") == "Molkerei Süd"
+    for bad in [`{"name":""}`, `{"name":"Molkerei "}`, `{"name":"a\u0000b"}`] {
+      expect admin().post("/customers", bad).status() == 400
+    }
+  })
+}
