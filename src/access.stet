@@ -1,28 +1,61 @@
 // Who is calling, and which rows they may reach. A statement takes each table from one of these
 // functions, so a handler can't forget the rule.
 
+import json { Json }
 import keys
-import sql
+import sql { Row }
 import server/auth
-import server/http { Staff }
+import server/http { SignedIn, Staff }
 import server/row_ids
 import server/tables
 
 // ## Callers
 
-pub type Role = customer | admin
+// The library knows a role by its position. Every role after `customer` works for the maker.
+pub type Role = customer | engineer | reliability | admin
+pub Role is Json
+pub Role is Row
 
+// A migration adds this account.
 const admin_id: Str = "1"
 
+data TokenOwner is Row { id: Int, role: Role }
+
+// The admin's token is a setting. Every other is stored, as its hash.
 pub fn sign_in(request: http.SignInRequest, admin_token: keys.Key) -> auth.SignIn<Text> {
   proof = auth.verify_key("ADMIN_TOKEN", request.bearer(), admin_token) catch e {
     return auth.key_unavailable(e)
   }
 
-  auth.by_proof_lookup(proof, _ => :found(copy admin_id, Int(Role.admin)))
+  if proof is not none {
+    return auth.by_proof_lookup(proof, _ => :found(copy admin_id, Int(Role.admin)))
+  }
+
+  auth.by_hash(request.bearer(), hash => {
+    owner = Accounts.whole().find_by_token<TokenOwner>("token_hash", hash) else return :unknown
+    :found("{owner.id}", Int(owner.role))
+  })
 }
 
+// Anyone with an account, including a customer's people.
+pub type Viewer = SignedIn<Text>
 pub type Admin = Staff<Text>
+
+fn is_employee(viewer: Viewer) -> Bool { viewer.role > Int(Role.customer) }
+
+fn account_id(viewer: Viewer) -> Int { viewer.id.to_int() else panic("sign_in gives a row's id") }
+
+// ## Accounts
+
+pub type Accounts {}
+Accounts is tables.Shared { name = "account" }
+
+pub Accounts is row_ids.Table {
+  Key = Int
+  fn column() -> row_ids.Column { Accounts.whole().ids_in("id") }
+}
+
+pub fn editable_accounts(_: Admin) -> sql.Writable<Accounts, sql.Everyone> { Accounts.rows() }
 
 // ## Customers
 
@@ -32,6 +65,14 @@ Customers is tables.Shared { name = "customer" }
 pub Customers is row_ids.Table {
   Key = Int
   fn column() -> row_ids.Column { Customers.whole().ids_in("id") }
+}
+
+// Employees see every customer, and a customer's people only their own.
+pub fn visible_customers(viewer: Viewer) -> sql.Rows<Customers> {
+  all = Customers.rows().read_only()
+  if is_employee(viewer) { return all }
+  me = Accounts.rows().read_only().where("id = {account_id(viewer)}")
+  all.where("id in (select account.customer_id from {me})")
 }
 
 pub fn editable_customers(_: Admin) -> sql.Writable<Customers, sql.Everyone> { Customers.rows() }

@@ -1,18 +1,25 @@
 // The companies that run the machines.
 import json { Json }
 import sql { Row }
-import server/db { Tx }
+import server/db { Page, Tx }
 import server/http { Created }
 import server/row
 import server/row_ids { Id }
 import server/verbs { Verbs }
-import ./access { Admin, Customers }
-import ./names { Name }
+import ./access { Admin, Customers, Viewer }
+import ./inputs { Name, Paging }
 
-pub fn add_routes(edit router: http.Router<Text>) { router.change("POST /customers", add_customer) }
+pub fn add_routes(edit router: http.Router<Text>) {
+  router.read("GET /customers", list_customers)
+  router.change("POST /customers", add_customer)
+}
 
 data NewCustomer is Json { name: Name }
 data Customer is Json, Row { id: Id<Customers>, name: Text }
+
+fn list_customers(viewer: Viewer, paging: Paging) -> Page<Customer> {
+  db.page<Customer>(access.visible_customers(viewer), "id", paging.page())
+}
 
 fn add_customer(admin: Admin, edit tx: Tx, new: NewCustomer) -> Created<Customer> {
   Created(

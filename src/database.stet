@@ -14,5 +14,18 @@ pub Migrations is db.Schema {
       "create_customer",
       "create table customer (id bigserial primary key, name text not null)",
     ),
+    db.step(
+      "create_account",
+      """
+        create table account (
+          id bigserial primary key,
+          name text not null,
+          role text not null,
+          customer_id bigint references customer,
+          token_hash bytea unique,
+          check ((role = 'customer') = (customer_id is not null)));
+        insert into account (name, role) values ('admin', 'admin')
+        """,
+    ),
   ]
 }

@@ -1,5 +1,6 @@
 // Helpers for the tests that run the real server beside an empty database, on a simulated network
 // and clock. The clock starts on 2027-03-01, just after 09:00 UTC.
+import json
 import keys { FakeKeys }
 import server/db { Schema }
 import server/scenarios { TestClient, as_user }
@@ -21,3 +22,14 @@ pub fn with_token(name: Str, token: Str) -> TestClient {
 }
 
 pub fn admin() -> TestClient { with_token("admin", admin_token) }
+
+pub fn add_customer(name: Str) -> Int {
+  admin().post("/customers", json.object().put("name", name).finish()).int_at("id")
+}
+
+// Adds an account, and returns a client that has its token.
+pub fn add_user(name: Str, role: Str, customer_id: Int? = none) -> TestClient {
+  body = json.object().put("name", name).put("role", role).put("customer_id", customer_id).finish()
+  id = admin().post("/accounts", body).int_at("id")
+  with_token(name, admin().post("/accounts/{id}/token", "").text_at("token"))
+}

@@ -1,5 +1,9 @@
-// What people call things.
+// Inputs that many routes share.
 import unicode
+import server/owned
+
+// Reads a list's `after` and `limit` from the query string.
+pub type Paging = owned.Wanted<100>
 
 // A space at either end can't be seen, and would split one supplier or position into two.
 pub type Name = Text

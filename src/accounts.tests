@@ -1,0 +1,33 @@
+import keys
+import server/scenarios
+import ./scenes { add_customer, add_user, admin, with_server }
+
+with scenarios
+with keys.Keys, keys.KeyChecks = scenes.test_keys()
+
+test "only the admin hands out tokens, and a replaced or revoked one stops working" {
+  with_server(() => {
+    (ann, bo) = (add_user("ann", "engineer"), add_user("bo", "reliability"))
+    expect ann.get("/customers").status() == 200 and bo.get("/customers").status() == 200
+    expect ann.post("/accounts/3/token", "").status() == 403
+    expect bo.post("/accounts", `{"name":"eve","role":"admin"}`).status() == 403
+
+    expect admin().post("/accounts/2/token", "").status() == 201
+    expect admin().delete("/accounts/3/token").status() == 204
+    expect ann.get("/customers").status() == 401 and bo.get("/customers").status() == 401
+    expect admin().get("/accounts").text_at("items.2.name") == "bo"
+  })
+}
+
+test "a customer's account belongs to a customer, and no other does" {
+  with_server(() => {
+    expect add_customer("Dairy") == 1
+    for body in [
+      `{"name":"cy","role":"customer"}`,
+      `{"name":"cy","role":"customer","customer_id":2}`,
+      `{"name":"cy","role":"engineer","customer_id":1}`,
+    ] {
+      expect admin().post("/accounts", body).status() == 400
+    }
+  })
+}
