@@ -1,6 +1,7 @@
 // Who is calling, and which rows they may reach. A statement takes each table from one of these
 // functions, so a handler can't forget the rule.
 
+import error
 import json { Json }
 import keys
 import sql { Row }
@@ -8,6 +9,7 @@ import server/auth
 import server/http { SignedIn, Staff }
 import server/row_ids
 import server/tables
+import server/verbs { NoDatabase }
 
 // ## Callers
 
@@ -40,6 +42,32 @@ pub fn sign_in(request: http.SignInRequest, admin_token: keys.Key) -> auth.SignI
 // Anyone with an account, including a customer's people.
 pub type Viewer = SignedIn<Text>
 pub type Admin = Staff<Text>
+
+// Anyone who works for the maker.
+pub check Employee { viewer: Viewer }
+
+pub Employee is verbs.Caller<Text> {
+  checks = ["customer"]  // Each caller's `checks` lists the roles that it refuses.
+  fn admit(take by: Viewer, _given: (), edit _tx: NoDatabase) -> Employee {
+    if not is_employee(by) { fail error.forbidden() }
+    Employee { viewer: by }
+  }
+}
+
+// Reliability staff, or an admin.
+pub check Analyst { pub employee: Employee }
+
+pub Analyst is verbs.Caller<Text> {
+  checks = ["customer", "engineer"]
+  fn admit(take by: Viewer, _given: (), edit _tx: NoDatabase) -> Analyst {
+    Analyst { employee: employee_as(by, :reliability) }
+  }
+}
+
+fn employee_as(take viewer: Viewer, role: Role) -> Employee {
+  if viewer.role != Int(role) and viewer.role != Int(Role.admin) { fail error.forbidden() }
+  Employee { viewer }
+}
 
 fn is_employee(viewer: Viewer) -> Bool { viewer.role > Int(Role.customer) }
 
@@ -76,3 +104,53 @@ pub fn visible_customers(viewer: Viewer) -> sql.Rows<Customers> {
 }
 
 pub fn editable_customers(_: Admin) -> sql.Writable<Customers, sql.Everyone> { Customers.rows() }
+
+// ## The catalog
+// Employees read it, and reliability staff change it.
+
+pub type Suppliers {}
+Suppliers is tables.Shared { name = "supplier" }
+
+pub Suppliers is row_ids.Table {
+  Key = Int
+  fn column() -> row_ids.Column { Suppliers.whole().ids_in("id") }
+}
+
+pub fn suppliers(_: Employee) -> sql.Rows<Suppliers> { Suppliers.rows().read_only() }
+pub fn editable_suppliers(_: Analyst) -> sql.Writable<Suppliers, sql.Everyone> { Suppliers.rows() }
+
+pub type Conditions {}
+Conditions is tables.Shared { name = "condition" }
+
+pub Conditions is row_ids.Table {
+  Key = Int
+  fn column() -> row_ids.Column { Conditions.whole().ids_in("id") }
+}
+
+pub fn conditions(_: Employee) -> sql.Rows<Conditions> { Conditions.rows().read_only() }
+
+pub fn editable_conditions(_: Analyst) -> sql.Writable<Conditions, sql.Everyone> {
+  Conditions.rows()
+}
+
+pub type PartTypes {}
+PartTypes is tables.Shared { name = "part_type" }
+
+pub PartTypes is row_ids.Table {
+  Key = Int
+  fn column() -> row_ids.Column { PartTypes.whole().ids_in("id") }
+}
+
+pub fn part_types(_: Employee) -> sql.Rows<PartTypes> { PartTypes.rows().read_only() }
+pub fn editable_part_types(_: Analyst) -> sql.Writable<PartTypes, sql.Everyone> { PartTypes.rows() }
+
+pub type Variants {}
+Variants is tables.Shared { name = "variant" }
+
+pub Variants is row_ids.Table {
+  Key = Int
+  fn column() -> row_ids.Column { Variants.whole().ids_in("id") }
+}
+
+pub fn variants(_: Employee) -> sql.Rows<Variants> { Variants.rows().read_only() }
+pub fn editable_variants(_: Analyst) -> sql.Writable<Variants, sql.Everyone> { Variants.rows() }

@@ -27,5 +27,22 @@ pub Migrations is db.Schema {
         insert into account (name, role) values ('admin', 'admin')
         """,
     ),
+    db.step(
+      "create_catalog",
+      """
+        create table supplier (id bigserial primary key, name text not null unique);
+        create unique index supplier_once on supplier (lower(name));
+        create table condition (id bigserial primary key, name text not null unique);
+        create unique index condition_once on condition (lower(name));
+        create table part_type (id bigserial primary key, number text not null, name text not null);
+        create unique index part_type_once on part_type (lower(number));
+        create table variant (
+          id bigserial primary key,
+          part_type_id bigint not null references part_type,
+          supplier text not null references supplier (name),
+          revision text not null);
+        create unique index variant_once on variant (part_type_id, supplier, lower(revision))
+        """,
+    ),
   ]
 }
