@@ -6,7 +6,7 @@ import json { Json }
 import keys
 import sql { Row }
 import server/auth
-import server/http { SignedIn, Staff }
+import server/http { SignedIn }
 import server/row_ids
 import server/tables
 import server/verbs { NoDatabase }
@@ -41,10 +41,9 @@ pub fn sign_in(request: http.SignInRequest, admin_token: keys.Key) -> auth.SignI
 
 // Anyone with an account, including a customer's people.
 pub type Viewer = SignedIn<Text>
-pub type Admin = Staff<Text>
 
 // Anyone who works for the maker.
-pub check Employee { viewer: Viewer }
+pub check Employee { pub readonly viewer: Viewer }
 
 pub Employee is verbs.Caller<Text> {
   checks = ["customer"]  // Each caller's `checks` lists the roles that it refuses.
@@ -54,13 +53,32 @@ pub Employee is verbs.Caller<Text> {
   }
 }
 
+// A service engineer, or an admin.
+pub check Engineer { pub readonly employee: Employee }
+
+pub Engineer is verbs.Caller<Text> {
+  checks = ["customer", "reliability"]
+  fn admit(take by: Viewer, _given: (), edit _tx: NoDatabase) -> Engineer {
+    Engineer { employee: employee_as(by, :engineer) }
+  }
+}
+
 // Reliability staff, or an admin.
-pub check Analyst { pub employee: Employee }
+pub check Analyst { pub readonly employee: Employee }
 
 pub Analyst is verbs.Caller<Text> {
   checks = ["customer", "engineer"]
   fn admit(take by: Viewer, _given: (), edit _tx: NoDatabase) -> Analyst {
     Analyst { employee: employee_as(by, :reliability) }
+  }
+}
+
+pub check Admin { pub readonly employee: Employee }
+
+pub Admin is verbs.Caller<Text> {
+  checks = ["customer", "engineer", "reliability"]
+  fn admit(take by: Viewer, _given: (), edit _tx: NoDatabase) -> Admin {
+    Admin { employee: employee_as(by, :admin) }
   }
 }
 
@@ -154,3 +172,20 @@ pub Variants is row_ids.Table {
 
 pub fn variants(_: Employee) -> sql.Rows<Variants> { Variants.rows().read_only() }
 pub fn editable_variants(_: Analyst) -> sql.Writable<Variants, sql.Everyone> { Variants.rows() }
+
+// ## Machines
+
+pub type Machines {}
+Machines is tables.Shared { name = "machine" }
+
+pub Machines is row_ids.Table {
+  Key = Int
+  fn column() -> row_ids.Column { Machines.whole().ids_in("id") }
+}
+
+pub fn visible_machines(viewer: Viewer) -> sql.Rows<Machines> {
+  customers = visible_customers(viewer)
+  Machines.rows().read_only().where("customer_id in (select customer.id from {customers})")
+}
+
+pub fn editable_machines(_: Engineer) -> sql.Writable<Machines, sql.Everyone> { Machines.rows() }

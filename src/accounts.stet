@@ -9,6 +9,7 @@ import server/row
 import server/row_ids { Id }
 import server/verbs { Verbs }
 import ./access { Accounts, Admin, Role }
+import ./customers
 import ./inputs { Name, Paging }
 
 pub fn add_routes(edit router: http.Router<Text>) {
@@ -36,10 +37,7 @@ fn add_account(admin: Admin, edit tx: Tx, new: NewAccount) -> Created<Account> {
     "a customer's account needs a customer_id, and no other account may have one",
   )
 
-  if new.customer_id is some(id) {
-    customer = tx.one<Int>("select id from {access.editable_customers(admin)} where id = {id}")
-    _ = error.check_field("customer_id", customer, "isn't a customer")
-  }
+  if new.customer_id is some(id) { customers.check_customer(edit tx, admin.employee, id) }
 
   Created(row.required(tx.execute_one<Account>("""
     insert into {access.editable_accounts(admin)} (name, role, customer_id)

@@ -56,6 +56,11 @@ pub fn check_supplier(edit tx: Tx, employee: Employee, name: Str) {
   _ = error.check_field("supplier", id, "isn't a listed supplier")
 }
 
+pub fn check_condition(edit tx: Tx, employee: Employee, name: Str) {
+  id = tx.one<Int>("select id from {access.conditions(employee)} where name = {name}")
+  _ = error.check_field("condition", id, "isn't a listed working condition")
+}
+
 fn already_listed() -> error.Error {
   error.conflict("it's already listed", code: "already_listed")
 }

@@ -1,4 +1,5 @@
 // The companies that run the machines.
+import error
 import json { Json }
 import sql { Row }
 import server/db { Page, Tx }
@@ -6,7 +7,7 @@ import server/http { Created }
 import server/row
 import server/row_ids { Id }
 import server/verbs { Verbs }
-import ./access { Admin, Customers, Viewer }
+import ./access { Admin, Customers, Employee, Viewer }
 import ./inputs { Name, Paging }
 
 pub fn add_routes(edit router: http.Router<Text>) {
@@ -29,4 +30,9 @@ fn add_customer(admin: Admin, edit tx: Tx, new: NewCustomer) -> Created<Customer
       )
     )
   )
+}
+
+pub fn check_customer(edit tx: Tx, employee: Employee, id: Int) {
+  found = tx.find<Customer>(access.visible_customers(employee.viewer), id)
+  _ = error.check_field("customer_id", found, "isn't a customer")
 }

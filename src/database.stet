@@ -44,5 +44,17 @@ pub Migrations is db.Schema {
         create unique index variant_once on variant (part_type_id, supplier, lower(revision))
         """,
     ),
+    db.step(
+      "create_machine",
+      """
+        create table machine (
+          id bigserial primary key,
+          serial text not null,
+          customer_id bigint not null references customer,
+          condition text not null references condition (name));
+        create unique index machine_once on machine (lower(serial));
+        create index machine_by_customer on machine (customer_id, id)
+        """,
+    ),
   ]
 }

@@ -33,3 +33,41 @@ pub fn add_user(name: Str, role: Str, customer_id: Int? = none) -> TestClient {
   id = admin().post("/accounts", body).int_at("id")
   with_token(name, admin().post("/accounts/{id}/token", "").text_at("token"))
 }
+
+pub data Field { engineer: TestClient, analyst: TestClient, customer: TestClient }
+
+// Runs a scene with a user in each role. Customer 1 has machine 1, which works dry. Part type 1 has
+// the variants 1 (Adler A), 2 (Adler B) and 3 (Brandt A).
+pub fn with_field(scene: fn(Field)) {
+  with_server(() => {
+    add_catalog()
+    field = Field {
+      engineer: add_user("ann", "engineer"),
+      analyst: add_user("rita", "reliability"),
+      customer: add_user("cy", "customer", add_customer("Dairy")),
+    }
+
+    _ = add_machine("M-1")
+    scene(field)
+  })
+}
+
+pub fn add_catalog() {
+  for (path, body) in [
+    ("/conditions", `{"name":"dry"}`),
+    ("/conditions", `{"name":"wet"}`),
+    ("/suppliers", `{"name":"Adler"}`),
+    ("/suppliers", `{"name":"Brandt"}`),
+    ("/part-types", `{"number":"SJ-40","name":"Sealing jaw"}`),
+    ("/part-types/1/variants", `{"supplier":"Adler","revision":"A"}`),
+    ("/part-types/1/variants", `{"supplier":"Adler","revision":"B"}`),
+    ("/part-types/1/variants", `{"supplier":"Brandt","revision":"A"}`),
+  ] {
+    expect admin().post(path, body).status() == 201
+  }
+}
+
+pub fn add_machine(serial: Str, customer_id: Int = 1, condition: Str = "dry") -> Int {
+  body = json.object().put("serial", serial).put("customer_id", customer_id)
+  admin().post("/machines", body.put("condition", condition).finish()).int_at("id")
+}
