@@ -91,6 +91,8 @@ fn is_employee(viewer: Viewer) -> Bool { viewer.role > Int(Role.customer) }
 
 fn account_id(viewer: Viewer) -> Int { viewer.id.to_int() else panic("sign_in gives a row's id") }
 
+pub fn Engineer.account_id(self) -> Int { account_id(@employee.viewer) }
+
 // ## Accounts
 
 pub type Accounts {}
@@ -189,3 +191,22 @@ pub fn visible_machines(viewer: Viewer) -> sql.Rows<Machines> {
 }
 
 pub fn editable_machines(_: Engineer) -> sql.Writable<Machines, sql.Everyone> { Machines.rows() }
+
+// ## Logs
+
+pub type Entries {}
+
+Entries is tables.Shared {
+  name = "entry"
+  fixed = ["machine_id"]
+}
+
+pub Entries is row_ids.Table {
+  Key = Int
+  fn column() -> row_ids.Column { Entries.whole().ids_in("id") }
+}
+
+pub fn entries(_: Employee) -> sql.Rows<Entries> { Entries.rows().read_only() }
+
+// package.stet keeps this for logbook.stet, where each change is checked.
+pub fn editable_entries(_: Engineer) -> sql.Writable<Entries, sql.Everyone> { Entries.rows() }

@@ -56,5 +56,21 @@ pub Migrations is db.Schema {
         create index machine_by_customer on machine (customer_id, id)
         """,
     ),
+    db.step(
+      "create_entry",
+      """
+        create table entry (
+          id bigserial primary key,
+          machine_id bigint not null references machine,
+          at timestamptz not null,
+          reading bigint not null,
+          new_reading bigint,
+          uncounted_hours bigint not null,
+          machine_hours bigint not null,
+          logged_by bigint not null references account,
+          constraint one_entry_at_a_time unique (machine_id, at));
+        alter table machine add column hours bigint, add column read_at timestamptz
+        """,
+    ),
   ]
 }

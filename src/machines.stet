@@ -18,7 +18,15 @@ pub fn add_routes(edit router: http.Router<Text>) {
   router.change("PATCH /machines/:id", change_machine)
 }
 
-pub data Machine { id: Id<Machines>, serial: Text, customer_id: Int, condition: Text }
+pub data Machine {
+  id: Id<Machines>,
+  serial: Text,
+  customer_id: Int,
+  condition: Text,
+  hours: Int?,  // This and `read_at` are from the latest entry in its log.
+  read_at: Moment?,
+}
+
 pub Machine is Json { writes_null = true }
 pub Machine is Row
 
@@ -33,6 +41,11 @@ fn list_machines(viewer: Viewer, filter: Filter, paging: Paging) -> Page<Machine
 
 pub fn find(viewer: Viewer, edit tx: Tx, id: Int) -> Machine {
   error.found(tx.find<Machine>(access.visible_machines(viewer), id))
+}
+
+// Makes the changes to one machine's log and parts take turns.
+pub fn lock(edit tx: Tx, engineer: Engineer, id: Int) -> Machine {
+  error.found(tx.find_for_update<Machine>(access.editable_machines(engineer), id))
 }
 
 data Details is Json, Row { serial: Name, customer_id: Int, condition: Name }

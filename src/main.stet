@@ -13,6 +13,7 @@ import ./accounts
 import ./catalog
 import ./customers
 import ./database
+import ./logbook
 import ./machines
 
 fn add_routes(edit router: http.Router<Text>) {
@@ -20,6 +21,7 @@ fn add_routes(edit router: http.Router<Text>) {
   accounts.add_routes(edit router)
   catalog.add_routes(edit router)
   machines.add_routes(edit router)
+  logbook.add_routes(edit router)
   router.health("/healthz", () => true)
 }
 

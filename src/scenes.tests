@@ -3,7 +3,7 @@
 import json
 import keys { FakeKeys }
 import server/db { Schema }
-import server/scenarios { TestClient, as_user }
+import server/scenarios { Reply, TestClient, as_user }
 import server/test_db
 import ./database
 import ./main
@@ -70,4 +70,18 @@ pub fn add_catalog() {
 pub fn add_machine(serial: Str, customer_id: Int = 1, condition: Str = "dry") -> Int {
   body = json.object().put("serial", serial).put("customer_id", customer_id)
   admin().post("/machines", body.put("condition", condition).finish()).int_at("id")
+}
+
+// Begins the body of something that happened `day` days after the start of 2020.
+pub fn on_day(day: Int, reading: Int) -> json.Writer {
+  json.object().put("at", Moment.from_seconds(1_577_836_800 + day * 86_400)).put("reading", reading)
+}
+
+pub fn log_reading(client: TestClient, day: Int, reading: Int, machine: Int = 1) -> Reply {
+  client.post("/machines/{machine}/readings", on_day(day, reading).finish())
+}
+
+pub fn replace_meter(client: TestClient, day: Int, reading: Int, new_reading: Int) -> Reply {
+  body = on_day(day, reading).put("new_reading", new_reading).finish()
+  client.post("/machines/1/meter-replacements", body)
 }

@@ -1,0 +1,153 @@
+// Each machine's log of meter readings and meter replacements. Entries may arrive in any order, so
+// every change to a log ends with `settle`, which checks it and works its hours out again.
+import error
+import json { Json }
+import sql { Row }
+import server/db { Page, Tx }
+import server/http { Created }
+import server/row
+import server/row_ids { Id }
+import server/verbs { Verbs }
+import ./access { Employee, Engineer, Entries }
+import ./inputs { Paging }
+import ./machines
+import ./meter { Entry, Reading }
+
+pub fn add_routes(edit router: http.Router<Text>) {
+  router.query("GET /machines/:id/log", list_entries)
+  router.change("POST /machines/:id/readings", add_reading)
+  router.change("POST /machines/:id/meter-replacements", add_meter_replacement)
+}
+
+// ## Routes
+
+pub data Logged {
+  id: Id<Entries>,
+  at: Moment,
+  reading: Int,
+  new_reading: Int?,
+  uncounted_hours: Int,
+  machine_hours: Int,
+  logged_by: Int,
+}
+
+pub Logged is Json { writes_null = true }
+pub Logged is Row
+
+fn list_entries(employee: Employee, edit tx: Tx, id: Int, paging: Paging) -> Page<Logged> {
+  _ = machines.find(employee.viewer, edit tx, id)
+  tx.page<Logged>(access.entries(employee).where("machine_id = {id}"), "at desc", paging.page())
+}
+
+data NewReading is Json { at: Moment, reading: Reading }
+
+fn add_reading(engineer: Engineer, edit tx: Tx, id: Int, new: NewReading) -> Created<Logged> {
+  Created(record(edit tx, engineer, id, Entry.plain(new.at, new.reading)))
+}
+
+data NewMeter is Json {
+  at: Moment,
+  reading: Reading,
+  new_reading: Reading,
+  uncounted_hours: Reading = 0,
+}
+
+fn add_meter_replacement(
+  engineer: Engineer,
+  edit tx: Tx,
+  id: Int,
+  new: NewMeter,
+) -> Created<Logged> {
+  NewMeter { at, reading, new_reading, uncounted_hours } = new
+  Created(record(edit tx, engineer, id, Entry { at, reading, new_reading, uncounted_hours }))
+}
+
+// ## Changing a log
+
+// Adds `new` to a machine's log, or to the entry that it has for that moment.
+pub fn record(edit tx: Tx, engineer: Engineer, machine_id: Int, new: Entry) -> Logged {
+  _ = machines.lock(edit tx, engineer, machine_id)
+  check_time(new.at)
+  entries = access.editable_entries(engineer)
+  this_moment = entries.where("machine_id = {machine_id} and at = {new.at}")
+  if tx.one<Entry>("select * from {this_moment}") is some(existing) {
+    merged = meter.merge(existing, new)
+      else fail error.conflict("the log says something else for {new.at}", code: "log_disagrees")
+    if merged != existing { overwrite(edit tx, engineer, this_moment, merged) }
+  } else {
+    // `settle` puts machine_hours right.
+    tx.execute("""
+      insert into {entries}
+        (machine_id, at, reading, new_reading, uncounted_hours, machine_hours, logged_by)
+      values ({machine_id}, {new.at}, {new.reading}, {new.new_reading}, {new.uncounted_hours},
+        {new.reading}, {engineer.account_id()})
+      """)
+  }
+
+  settle(edit tx, engineer, machine_id, new.at)
+  row.required(tx.one<Logged>("select * from {this_moment}"))
+}
+
+// An entry in the future would hold up every true one until then. The margin is for a fast clock.
+fn check_time(at: Moment) {
+  is_past = Moment.epoch() <= at <= Clock.now() + 10m
+  _ = error.check_field("at", if is_past { some(at) } else { none }, "must be from 1970 until now")
+}
+
+fn overwrite(
+  edit tx: Tx,
+  engineer: Engineer,
+  one: sql.Writable<Entries, sql.Everyone>,
+  new: Entry,
+) {
+  tx.must_change("""
+    update {one} set at = {new.at}, reading = {new.reading}, new_reading = {new.new_reading},
+      uncounted_hours = {new.uncounted_hours}, logged_by = {engineer.account_id()}
+    where true
+    """)
+}
+
+data Stored is Row { id: Int, entry: Entry, machine_hours: Int }
+
+// Checks a log that has changed at or after `since`, and saves the hours that follow from it.
+fn settle(edit tx: Tx, engineer: Engineer, machine_id: Int, since: Moment) {
+  log = access.editable_entries(engineer).where("machine_id = {machine_id}")
+  unchanged = tx.all<Stored>("select * from {log} where at < {since} order by at desc limit 1")
+  stored = unchanged + tx.all<Stored>("select * from {log} where at >= {since} order by at")
+
+  // At a machine's first entry, its hours are what the meter shows.
+  first_hours = unchanged.first()?.machine_hours else stored.first()?.entry.reading else 0
+  hours = meter.machine_hours(first_hours, stored.map(each => each.entry)) catch conflict {
+    fail refusal(conflict)
+  }
+
+  // A late meter replacement moves all that follows by the same amount, which takes one statement.
+  var moved = Map<Int, List<Int>>()
+  for index, each in stored {
+    shift = hours[index] - each.machine_hours
+    if shift != 0 { moved.get_or_insert(shift, []).push(each.id) }
+  }
+
+  for shift, ids in moved {
+    tx.execute("update {log} set machine_hours = machine_hours + {shift} where id = any({ids})")
+  }
+
+  tx.must_change("""
+    update {access.editable_machines(engineer)}
+    set hours = {hours.last()}, read_at = {stored.last()?.entry.at} where id = {machine_id}
+    """)
+}
+
+fn refusal(conflict: meter.Conflict) -> error.Error {
+  (from, to) = (conflict.earlier.at, conflict.later.at)
+  match conflict.fault {
+    :runs_backward => error.conflict(
+      "the meter would run backward between {from} and {to}. If it was replaced, log that first",
+      code: "meter_runs_backward",
+    )
+    :outruns_the_clock => error.conflict(
+      "the machine would run for more hours than passed between {from} and {to}",
+      code: "meter_outruns_the_clock",
+    )
+  }
+}

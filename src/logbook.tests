@@ -1,0 +1,74 @@
+import keys
+import tasks
+import server/scenarios { TestClient }
+import ./scenes { log_reading, replace_meter, with_field }
+
+with scenarios
+with keys.Keys, keys.KeyChecks = scenes.test_keys()
+
+fn hours_in_log(client: TestClient) -> List<Int> {
+  log = client.get("/machines/1/log")
+  List.filled_by(log.int_at("items.size"), i => log.int_at("items.{i}.machine_hours")).reversed()
+}
+
+test "a machine's hours carry on after its meter is replaced" {
+  with_field(field => {
+    ann = field.engineer
+    expect field.customer.get("/machines/1").json_at("hours") == "null"
+    expect log_reading(ann, day: 0, reading: 5000).status() == 201
+    expect log_reading(ann, day: 200, reading: 300).text_at("code") == "meter_runs_backward"
+    expect replace_meter(ann, day: 100, reading: 6000, new_reading: 0).status() == 201
+    expect log_reading(ann, day: 200, reading: 300).int_at("machine_hours") == 6300
+    expect field.customer.get("/machines/1").int_at("hours") == 6300
+  })
+}
+
+test "a late entry has to fit between its neighbors, and moves the hours after it" {
+  with_field(field => {
+    ann = field.engineer
+    for (day, reading) in [(100, 900), (200, 1000), (0, 100)] { _ = log_reading(ann, day, reading) }
+    expect log_reading(ann, day: 50, reading: 901).text_at("code") == "meter_runs_backward"
+    expect log_reading(ann, day: 99, reading: 800).text_at("code") == "meter_outruns_the_clock"
+    expect hours_in_log(ann) == [100, 900, 1000]
+
+    expect replace_meter(ann, day: 10, reading: 250, new_reading: 0).status() == 201
+    expect hours_in_log(ann) == [100, 250, 1150, 1250]
+    expect ann.get("/machines/1").int_at("hours") == 1250
+  })
+}
+
+test "a moment has one entry, so a replacement that's logged twice counts once" {
+  with_field(field => {
+    ann = field.engineer
+    _ = log_reading(ann, day: 0, reading: 700)
+    expect log_reading(ann, day: 0, reading: 701).text_at("code") == "log_disagrees"
+    for _ in 0..2 {
+      expect replace_meter(ann, day: 0, reading: 700, new_reading: 0).status() == 201
+    }
+
+    expect log_reading(ann, day: 0, reading: 0).int_at("new_reading") == 0
+    _ = log_reading(ann, day: 10, reading: 5)
+    expect hours_in_log(ann) == [700, 705]
+  })
+}
+
+test "of readings that arrive at once and contradict each other, one is kept" {
+  with_field(field => {
+    statuses = tasks.map_index(3, i => log_reading(field.engineer, i * 10, 90 - i).status())
+    expect statuses.sorted() == [201, 409, 409]
+  })
+}
+
+test "only engineers log readings, and only possible ones" {
+  with_field(field => {
+    expect log_reading(field.analyst, 0, 1).status() == 403
+    expect log_reading(field.customer, 0, 1).status() == 403
+    expect field.customer.get("/machines/1/log").status() == 403
+    expect log_reading(field.engineer, 0, 1, machine: 2).status() == 404
+    expect log_reading(field.engineer, 0, -1).status() == 400
+    for at in ["2027-03-01T10:00:00Z", "0000-01-01T00:00:00Z", "yesterday"] {
+      body = `{"at":"` + at + `","reading":1}`
+      expect field.engineer.post("/machines/1/readings", body).text_at("field") == "at"
+    }
+  })
+}
