@@ -210,3 +210,20 @@ pub fn entries(_: Employee) -> sql.Rows<Entries> { Entries.rows().read_only() }
 
 // package.stet keeps this for logbook.stet, where each change is checked.
 pub fn editable_entries(_: Engineer) -> sql.Writable<Entries, sql.Everyone> { Entries.rows() }
+
+// ## Parts
+
+pub type Parts {}
+
+Parts is tables.Shared {
+  name = "part"
+  fixed = ["machine_id", "position"]
+}
+
+pub Parts is row_ids.Table {
+  Key = Int
+  fn column() -> row_ids.Column { Parts.whole().ids_in("id") }
+}
+
+pub fn parts(_: Employee) -> sql.Rows<Parts> { Parts.rows().read_only() }
+pub fn editable_parts(_: Engineer) -> sql.Writable<Parts, sql.Everyone> { Parts.rows() }

@@ -106,3 +106,8 @@ fn add_variant(analyst: Analyst, edit tx: Tx, id: Int, new: NewVariant) -> Creat
     """)
   Created(added else fail already_listed())
 }
+
+pub fn check_variant(edit tx: Tx, employee: Employee, id: Int) {
+  variant = tx.find<Variant>(access.variants(employee), id)
+  _ = error.check_field("variant_id", variant, "isn't a listed variant")
+}

@@ -1,8 +1,24 @@
 // The tables, and the rules that the database keeps whichever route writes.
 import server/db
+import server/db_rules
 import server/idempotency_sql
 
 pub type Migrations {}
+
+// It reads the part again as `this`, since `new` is stale if the part changed twice before the
+// commit. One part may come out at the very moment that the next goes in.
+const has_position_to_itself: Literal = """
+  not exists (
+    select 1 from part this, part other
+    where this.id = new.id
+      and other.machine_id = new.machine_id
+      and lower(other.position) = lower(new.position)
+      and other.id <> this.id
+      and other.installed_at < coalesce(this.removed_at, 'infinity')
+      and this.installed_at < coalesce(other.removed_at, 'infinity'))
+  """
+
+const position_taken: Literal = "another part is in that position at that time"
 
 // At startup the server runs any of these that it hasn't run before. To change a table, add a step
 // at the end, and never edit one that has run.
@@ -71,6 +87,48 @@ pub Migrations is db.Schema {
           constraint one_entry_at_a_time unique (machine_id, at));
         alter table machine add column hours bigint, add column read_at timestamptz
         """,
+    ),
+
+    // A part has copies of its entries' hours, so that a survival table needn't read the log. The
+    // foreign keys carry each change of an entry over to them.
+    db.step(
+      "create_part",
+      """
+        alter table entry add unique (machine_id, at, machine_hours);
+        create table part (
+          id bigserial primary key,
+          machine_id bigint not null references machine,
+          position text not null,
+          variant_id bigint not null references variant,
+          condition text not null references condition (name),
+          installed_at timestamptz not null,
+          installed_hours bigint not null,
+          removed_at timestamptz,
+          removed_hours bigint,
+          removal_reason text,
+          check (num_nulls(removed_at, removed_hours, removal_reason) in (0, 3)),
+          foreign key (machine_id, installed_at, installed_hours)
+            references entry (machine_id, at, machine_hours) on update cascade,
+          foreign key (machine_id, removed_at, removed_hours)
+            references entry (machine_id, at, machine_hours) on update cascade);
+        create index part_by_installation on part (machine_id, installed_at);
+        create index part_by_removal on part (machine_id, removed_at);
+        create index part_by_position on part (machine_id, lower(position));
+        create index part_by_variant on part (variant_id)
+        """,
+    ),
+    db_rules.on_insert("position_is_free", "part", has_position_to_itself, position_taken),
+    db_rules.on_update("position_stays_free", "part", has_position_to_itself, position_taken),
+    db_rules.always(
+      "removal_follows_installation",
+      "part",
+      "removed_at is null or removed_at >= installed_at",
+      "a part can't be removed before it's installed",
+    ),
+    db_rules.on_update(
+      "removal_reason_is_final",
+      "part",
+      "old.removal_reason is null or new.removal_reason = old.removal_reason",
     ),
   ]
 }

@@ -15,6 +15,7 @@ import ./customers
 import ./database
 import ./logbook
 import ./machines
+import ./parts
 
 fn add_routes(edit router: http.Router<Text>) {
   customers.add_routes(edit router)
@@ -22,6 +23,7 @@ fn add_routes(edit router: http.Router<Text>) {
   catalog.add_routes(edit router)
   machines.add_routes(edit router)
   logbook.add_routes(edit router)
+  parts.add_routes(edit router)
   router.health("/healthz", () => true)
 }
 

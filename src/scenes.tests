@@ -85,3 +85,42 @@ pub fn replace_meter(client: TestClient, day: Int, reading: Int, new_reading: In
   body = on_day(day, reading).put("new_reading", new_reading).finish()
   client.post("/machines/1/meter-replacements", body)
 }
+
+pub fn install_part(
+  client: TestClient,
+  day: Int,
+  reading: Int,
+  position: Str = "jaw",
+  variant: Int = 1,
+  machine: Int = 1,
+) -> Reply {
+  body = on_day(day, reading).put("position", position).put("variant_id", variant)
+  client.post("/machines/{machine}/parts", body.finish())
+}
+
+pub fn remove_part(
+  client: TestClient,
+  part: Int,
+  day: Int,
+  reading: Int,
+  reason: Str = "failure",
+) -> Reply {
+  client.post("/parts/{part}/removal", on_day(day, reading).put("reason", reason).finish())
+}
+
+// Logs an installation with its removal. `from` and `to` are each a day and a reading.
+pub fn add_past_part(
+  client: TestClient,
+  from: (Int, Int),
+  to: (Int, Int),
+  reason: Str = "failure",
+  position: Str = "jaw",
+  variant: Int = 1,
+  machine: Int = 1,
+) -> Reply {
+  body = on_day(from.0, from.1)
+    .put("position", position)
+    .put("variant_id", variant)
+    .object("removal", on_day(to.0, to.1).put("reason", reason))
+  client.post("/machines/{machine}/parts", body.finish())
+}
