@@ -10,13 +10,15 @@ import server/row_ids { Id }
 import server/verbs { Verbs }
 import ./access { Employee, Engineer, Entries }
 import ./inputs { Paging }
-import ./machines
+import ./machines { Machine }
 import ./meter { Entry, Reading }
 
 pub fn add_routes(edit router: http.Router<Text>) {
   router.query("GET /machines/:id/log", list_entries)
   router.change("POST /machines/:id/readings", add_reading)
   router.change("POST /machines/:id/meter-replacements", add_meter_replacement)
+  router.change("PATCH /machines/:id/log", correct)
+  router.change("DELETE /machines/:id/log/:entry_id", withdraw)
 }
 
 // ## Routes
@@ -62,7 +64,72 @@ fn add_meter_replacement(
   Created(record(edit tx, engineer, id, Entry { at, reading, new_reading, uncounted_hours }))
 }
 
+// What's left out stays as it was. A null `new_reading` takes a meter replacement back.
+data Correction is Json {
+  id: Int,
+  at: Moment? = none,
+  reading: Reading? = none,
+  new_reading: Reading?? = none,
+  uncounted_hours: Reading? = none,
+}
+
+fn Correction.applied_to(self, entry: Entry) -> Entry {
+  new_reading = @new_reading else entry.new_reading
+  uncounted_hours = @uncounted_hours else entry.uncounted_hours
+  error.check(
+    new_reading is not none or uncounted_hours == 0,
+    "only a meter replacement has uncounted_hours",
+  )
+
+  Entry {
+    at: @at else entry.at,
+    reading: @reading else entry.reading,
+    new_reading,
+    uncounted_hours,
+  }
+}
+
+data Corrections is Json { entries: List<Correction> }
+
+// The entries are checked together, since a slip that was copied into several can't be mended in
+// one of them alone.
+fn correct(engineer: Engineer, edit tx: Tx, id: Int, corrections: Corrections) -> Machine {
+  _ = machines.lock(edit tx, engineer, id)
+  var times = List<Moment>()
+  for correction in corrections.entries {
+    one = log_of(engineer, id).where("id = {correction.id}")
+    before = error.found(tx.one<Entry>("select * from {one}"))
+    after = correction.applied_to(before)
+    check_time(after.at)
+    overwrite(edit tx, engineer, one, after)
+    times.push(min(before.at, after.at))
+  }
+
+  settle(edit tx, engineer, id, error.check_field("entries", times.min(), "can't be empty"))
+  machines.find(engineer.employee.viewer, edit tx, id)
+}
+
+fn withdraw(engineer: Engineer, edit tx: Tx, id: Int, entry_id: Int) {
+  _ = machines.lock(edit tx, engineer, id)
+  log = log_of(engineer, id)
+  at = error.found(tx.find<Stored>(log, entry_id)).entry.at
+  part = tx.one<Int>("""
+    select id from {access.parts(engineer.employee)}
+    where machine_id = {id} and (installed_at = {at} or removed_at = {at}) limit 1
+    """)
+  if part is some(part_id) {
+    fail error.conflict("part {part_id} was installed or removed then", code: "entry_in_use")
+  }
+
+  tx.must_change("delete from {log} where id = {entry_id}")
+  settle(edit tx, engineer, id, at)
+}
+
 // ## Changing a log
+
+fn log_of(engineer: Engineer, machine_id: Int) -> sql.Writable<Entries, sql.Everyone> {
+  access.editable_entries(engineer).where("machine_id = {machine_id}")
+}
 
 // Adds `new` to a machine's log, or to the entry that it has for that moment.
 pub fn record(edit tx: Tx, engineer: Engineer, machine_id: Int, new: Entry) -> Logged {
@@ -111,7 +178,7 @@ data Stored is Row { id: Int, entry: Entry, machine_hours: Int }
 
 // Checks a log that has changed at or after `since`, and saves the hours that follow from it.
 fn settle(edit tx: Tx, engineer: Engineer, machine_id: Int, since: Moment) {
-  log = access.editable_entries(engineer).where("machine_id = {machine_id}")
+  log = log_of(engineer, machine_id)
   unchanged = tx.all<Stored>("select * from {log} where at < {since} order by at desc limit 1")
   stored = unchanged + tx.all<Stored>("select * from {log} where at >= {since} order by at")
 

@@ -1,7 +1,7 @@
 import keys
 import tasks
-import server/scenarios { TestClient }
-import ./scenes { log_reading, replace_meter, with_field }
+import server/scenarios { Reply, TestClient }
+import ./scenes { add_past_part, install_part, log_reading, replace_meter, with_field }
 
 with scenarios
 with keys.Keys, keys.KeyChecks = scenes.test_keys()
@@ -70,5 +70,69 @@ test "only engineers log readings, and only possible ones" {
       body = `{"at":"` + at + `","reading":1}`
       expect field.engineer.post("/machines/1/readings", body).text_at("field") == "at"
     }
+  })
+}
+
+fn send_corrections(client: TestClient, entries: Str) -> Reply {
+  client.patch("/machines/1/log", `{"entries":[` + entries + "]}")
+}
+
+test "a slip that was copied into two entries is mended in both at once, and in the parts' ages" {
+  with_field(field => {
+    ann = field.engineer
+    _ = add_past_part(ann, from: (0, 0), to: (100, 2100))
+    _ = install_part(ann, day: 101, reading: 2100)
+    (second, third) = (`{"id":2,"reading":1200}`, `{"id":3,"reading":1200}`)
+    expect send_corrections(ann, each(second, third)).status() == 409
+    expect send_corrections(ann, "{second},{third}").int_at("hours") == 1200
+
+    _ = log_reading(ann, day: 200, reading: 1500)
+    expect ann.get("/parts/1").int_at("hours") == 1200
+      and ann.get("/parts/2").int_at("hours") == 300
+  })
+}
+
+test "a corrected time can't put two parts in a position, or a removal before its installation" {
+  with_field(field => {
+    ann = field.engineer
+    _ = add_past_part(ann, from: (10, 50), to: (20, 50))
+    _ = install_part(ann, day: 25, reading: 50)
+    removal_in_february = `{"id":2,"at":"2020-02-01T00:00:00Z"}`
+    expect send_corrections(ann, removal_in_february).contains("another part")
+    expect send_corrections(ann, `{"id":2,"at":"2020-01-02T00:00:00Z"}`).status() == 409
+    expect send_corrections(ann, `{"id":2,"at":"2020-01-11T00:00:00Z"}`).status() == 409
+
+    both = removal_in_february + `,{"id":3,"at":"2020-02-02T00:00:00Z"}`
+    expect send_corrections(ann, both).status() == 200
+    expect ann.get("/parts/1").text_at("removed_at") == "2020-02-01T00:00:00.000Z"
+  })
+}
+
+test "a meter replacement can be taken back, unless later readings depend on it" {
+  with_field(field => {
+    ann = field.engineer
+    _ = install_part(ann, day: 0, reading: 100)
+    _ = replace_meter(ann, day: 50, reading: 600, new_reading: 0)
+    _ = log_reading(ann, day: 100, reading: 80)
+    expect send_corrections(ann, `{"id":2,"uncounted_hours":30}`).int_at("hours") == 710
+    expect send_corrections(ann, `{"id":2,"new_reading":null}`).status() == 400
+    expect ann.delete("/machines/1/log/2").text_at("code") == "meter_runs_backward"
+    expect ann.get("/parts/1").int_at("hours") == 610
+
+    expect ann.delete("/machines/1/log/3").status() == 204
+    undone = send_corrections(ann, `{"id":2,"new_reading":null,"uncounted_hours":0}`)
+    expect undone.int_at("hours") == 600
+  })
+}
+
+test "an entry can't be withdrawn before its part, or through another machine" {
+  with_field(field => {
+    ann = field.engineer
+    _ = install_part(ann, day: 0, reading: 100)
+    expect ann.delete("/machines/{scenes.add_machine("M-2")}/log/1").status() == 404
+    expect ann.delete("/machines/1/log/1").text_at("code") == "entry_in_use"
+    expect ann.delete("/parts/1").status() == 204 and ann.get("/parts/1").status() == 404
+    expect ann.delete("/machines/1/log/1").status() == 204
+    expect ann.get("/machines/1").json_at("hours") == "null"
   })
 }

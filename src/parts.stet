@@ -21,6 +21,7 @@ pub fn add_routes(edit router: http.Router<Text>) {
   router.query("GET /parts/:id", show_part)
   router.change("POST /machines/:id/parts", install)
   router.change("POST /parts/:id/removal", remove)
+  router.change("DELETE /parts/:id", withdraw)
 }
 
 // ## Reading
@@ -138,4 +139,9 @@ fn remove(engineer: Engineer, edit tx: Tx, id: Int, removal: Removal) -> Part {
     where id = {id}
     """)
   show_part(engineer.employee, edit tx, id)
+}
+
+// For a part that was logged wrongly, which can then be logged again. Its readings stay in the log.
+fn withdraw(engineer: Engineer, edit tx: Tx, id: Int) {
+  tx.must_change("delete from {access.editable_parts(engineer)} where id = {id}")
 }
