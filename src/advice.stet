@@ -1,0 +1,88 @@
+// Suggested replacement ages.
+import json { Json }
+import sql { Row }
+import ./life { Life }
+import ./survival { Share, Step, observed_at }
+
+pub type Fraction = Decimal(4)
+pub type Target = Fraction where 0.0001 <= it <= 0.9999
+pub type PartCount = Int where it >= 2
+
+// Parts should be replaced once less than `target_survival` of them survive. A table is trusted
+// only while at least `min_at_risk` of them remain under observation.
+pub data Policy is Json, Row { target_survival: Target, min_at_risk: PartCount }
+
+pub fn Policy.target(self) -> Share {
+  claim result * 10_000 == @target_survival.units * survival.whole
+
+  @target_survival.units * (survival.whole / 10_000)
+}
+
+pub type Advice =
+  | replace_at(Size)
+  | lasts_beyond(Size)  // The target is met up to this age, and after it too few parts remain.
+  | fails_when_new      // The target is missed at age 0, where a replacement wouldn't help.
+  | too_few_parts
+
+// Up to `end`, enough parts are observed and enough of them survive.
+spec fn is_on_target(steps: [Step], end: Int, policy: Policy) -> Bool {
+  every i, step in steps {
+    if i < end {
+      step.tally.at_risk >= policy.min_at_risk and step.survival >= policy.target()
+    }
+  }
+}
+
+spec fn first_misses_target(steps: [Step], index: Int, step: Step, policy: Policy) -> Bool {
+  is_on_target(steps, index, policy)
+    and step.tally.at_risk >= policy.min_at_risk
+    and step.survival < policy.target()
+}
+
+fn advise(steps: [Step], policy: Policy) -> Advice {
+  claim every i, step in steps {
+    if step.tally.hours > 0 and first_misses_target(steps, i, step, policy) {
+      result == :replace_at(step.tally.hours)
+    }
+  }
+
+  claim if result is :replace_at(hours) {
+    hours > 0 and any i, step in steps {
+      step.tally.hours == hours and first_misses_target(steps, i, step, policy)
+    }
+  }
+
+  claim if result is :lasts_beyond(hours) {
+    any i, step in steps {
+      step.tally.hours == hours and is_on_target(steps, i + 1, policy)
+    }
+  }
+
+  end = steps.find_where(step => {
+    step.tally.at_risk < policy.min_at_risk or step.survival < policy.target()
+  }) else steps.size
+
+  if steps.get(end) is some(step) and step.tally.at_risk >= policy.min_at_risk {
+    return if step.tally.hours == 0 { :fails_when_new } else { :replace_at(step.tally.hours) }
+  }
+
+  if end == 0 { :too_few_parts } else { :lasts_beyond(steps[end - 1].tally.hours) }
+}
+
+pub data Assessment { steps: List<Step>, advice: Advice }
+
+pub fn assess(lives: [Life], policy: Policy) -> Assessment {
+  // No age is named that too few parts have reached.
+  claim if result.advice is :replace_at(hours) | :lasts_beyond(hours) {
+    observed_at(lives, hours) >= policy.min_at_risk
+  }
+
+  // Nobody is told to replace a new part, or on the strength of parts that still worked.
+  claim if result.advice is :replace_at(hours) {
+    hours > 0 and any part in lives { part.hours == hours and part.outcome is :failed }
+  }
+
+  steps = survival.estimate(lives)
+  advice = advise(steps, policy)
+  Assessment { steps, advice }
+}

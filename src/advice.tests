@@ -1,0 +1,39 @@
+import ./samples { lives_of }
+
+const usual = Policy { target_survival: 0.9, min_at_risk: 10 }
+
+fn advice_for(failed: [Size], running: [Size]) -> Advice {
+  assess(lives_of(:failed, failed) + lives_of(:running, running), usual).advice
+}
+
+test "the suggested age is the first with less than the target surviving" {
+  expect advice_for([100, 200, 300], List.filled(17, 900)) == :replace_at(300)
+}
+
+test "a survival of exactly the target is on target, however the steps round" {
+  tenth = each(1..60)
+  failed: List<Size> = List.filled_by(tenth, i => i + 1)
+  expect advice_for(failed, List.filled(9 * tenth, 900)) is :lasts_beyond(_)
+}
+
+test "no age is suggested once too few parts remain" {
+  expect advice_for([500, 500], List.filled(8, 500)) == :replace_at(500)
+  expect advice_for([500, 500], List.filled(7, 500) + [499]) == :lasts_beyond(499)
+  expect advice_for([500, 500], List.filled(7, 500)) == :too_few_parts
+  expect advice_for([], []) == :too_few_parts
+}
+
+test "parts that keep going push the age out" {
+  failed: List<Size> = List.filled_by(12, i => (i + 1) * 100)
+  expect advice_for(failed, []) == :replace_at(200)
+  expect advice_for(failed, List.filled(88, 5000)) == :replace_at(1100)
+}
+
+test "precautionary replacements alone never bring an age" {
+  expect assess(lives_of(:removed_working, List.filled(50, 800)), usual).advice
+    == :lasts_beyond(800)
+}
+
+test "parts that are dead on arrival don't make every new part due" {
+  expect advice_for([0, 0], List.filled(10, 900)) == :fails_when_new
+}
