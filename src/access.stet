@@ -10,6 +10,7 @@ import server/http { SignedIn }
 import server/row_ids
 import server/tables
 import server/verbs { NoDatabase }
+import ./fleet { Observation }
 
 // ## Callers
 
@@ -227,3 +228,16 @@ pub Parts is row_ids.Table {
 
 pub fn parts(_: Employee) -> sql.Rows<Parts> { Parts.rows().read_only() }
 pub fn editable_parts(_: Engineer) -> sql.Writable<Parts, sql.Everyone> { Parts.rows() }
+
+// Every customer's parts, without saying whose they are. A customer's due dates rest on all of
+// them, so any caller may have this, and package.stet keeps it for fleet.stet.
+pub fn whole_fleet(_: Viewer) -> sql.Rows<Observation> {
+  """
+    select variant.part_type_id, part.variant_id, variant.supplier, variant.revision,
+      part.condition, part.installed_hours, part.removed_hours, part.removal_reason,
+      machine.hours as machine_hours
+    from {Parts.rows()}
+      join {Variants.rows()} on variant.id = part.variant_id
+      join {Machines.rows()} on machine.id = part.machine_id
+    """
+}

@@ -8,6 +8,7 @@ import server/http { Created }
 import server/row_ids { Id }
 import server/verbs { Verbs }
 import ./access { Analyst, Conditions, Employee, PartTypes, Suppliers, Variants }
+import ./advice { Policy }
 import ./inputs { Name, Paging }
 
 pub fn add_routes(edit router: http.Router<Text>) {
@@ -17,6 +18,7 @@ pub fn add_routes(edit router: http.Router<Text>) {
   router.change("POST /conditions", add_condition)
   router.read("GET /part-types", list_part_types)
   router.change("POST /part-types", add_part_type)
+  router.change("PATCH /part-types/:id/policy", change_policy)
   router.query("GET /part-types/:id/variants", list_variants)
   router.change("POST /part-types/:id/variants", add_variant)
 }
@@ -68,7 +70,7 @@ fn already_listed() -> error.Error {
 // ## Part types
 
 data NewPartType is Json { number: Name, name: Name }
-pub data PartType is Json, Row { id: Id<PartTypes>, number: Text, name: Text }
+pub data PartType is Json, Row { id: Id<PartTypes>, number: Text, name: Text, policy: Policy }
 
 fn list_part_types(employee: Employee, paging: Paging) -> Page<PartType> {
   db.page<PartType>(access.part_types(employee), "id", paging.page())
@@ -80,6 +82,14 @@ fn add_part_type(analyst: Analyst, edit tx: Tx, new: NewPartType) -> Created<Par
     values ({new.number}, {new.name}) on conflict do nothing returning *
     """)
   Created(added else fail already_listed())
+}
+
+fn change_policy(analyst: Analyst, edit tx: Tx, id: Int, patch: http.Patch<Policy>) -> PartType {
+  part_types = access.editable_part_types(analyst)
+  before = error.found(tx.find_for_update<PartType>(part_types, id))
+  after = PartType { ..copy before, policy: patch.applied_to(before.policy) }
+  tx.save(part_types, before, after)
+  after
 }
 
 pub fn find_part_type(edit tx: Tx, employee: Employee, id: Int) -> PartType {

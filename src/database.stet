@@ -130,5 +130,13 @@ pub Migrations is db.Schema {
       "part",
       "old.removal_reason is null or new.removal_reason = old.removal_reason",
     ),
+    db.step(
+      "add_policy",
+      """
+        alter table part_type
+          add column target_survival numeric(4, 4) not null default 0.9,
+          add column min_at_risk bigint not null default 10
+        """,
+    ),
   ]
 }

@@ -16,6 +16,7 @@ import ./database
 import ./logbook
 import ./machines
 import ./parts
+import ./reports
 
 fn add_routes(edit router: http.Router<Text>) {
   customers.add_routes(edit router)
@@ -24,6 +25,7 @@ fn add_routes(edit router: http.Router<Text>) {
   machines.add_routes(edit router)
   logbook.add_routes(edit router)
   parts.add_routes(edit router)
+  reports.add_routes(edit router)
   router.health("/healthz", () => true)
 }
 

@@ -1,0 +1,76 @@
+import keys
+import server/scenarios { TestClient }
+import ./scenes { add_machine, add_past_part, install_part, log_reading, replace_meter, with_field }
+
+with scenarios
+with keys.Keys, keys.KeyChecks = scenes.test_keys()
+
+// Adler A fails at 100 hours and at 400, and is taken out working at 200. Adler B has run for 500.
+// Brandt A, in a wet machine, fails at 50.
+fn log_five_parts(engineer: TestClient) {
+  _ = install_part(engineer, day: 0, reading: 1000, position: "right", variant: 2)
+  _ = add_past_part(engineer, from: (0, 1000), to: (10, 1100))
+  _ = replace_meter(engineer, day: 20, reading: 1200, new_reading: 0)
+  _ = add_past_part(engineer, from: (10, 1100), to: (30, 100), reason: "precaution")
+  _ = add_past_part(engineer, from: (0, 1000), to: (40, 200), position: "left")
+  _ = log_reading(engineer, day: 50, reading: 300)
+  wet = add_machine("M-2", condition: "wet")
+  _ = add_past_part(engineer, from: (0, 0), to: (10, 50), variant: 3, machine: wet)
+}
+
+test "a table counts running parts and precautionary replacements, and not as failures" {
+  with_field(field => {
+    log_five_parts(field.engineer)
+    adler = field.analyst.get("/part-types/1/survival?supplier=Adler")
+    column = ["hours", "at_risk", "failed", "removed_working", "running", "survival"]
+    expect adler.int_at("rows.size") == 4
+    expect List.filled_by(4, i => column.map(name => adler.json_at("rows.{i}.{name}")).join(" "))
+      == [
+        "100 4 1 0 0 0.750000",
+        "200 3 0 1 0 0.750000",
+        "400 2 1 0 0 0.375000",
+        "500 1 0 0 1 0.375000",
+      ]
+  })
+}
+
+test "a table is of the parts that pass every filter" {
+  with_field(field => {
+    log_five_parts(field.engineer)
+    for (query, count) in [
+      ("", 5),
+      ("revision=A", 4),
+      ("condition=wet", 1),
+      ("supplier=Adler&revision=A", 3),
+      ("supplier=Brandt&condition=dry", 0),
+    ] {
+      expect field.analyst.get("/part-types/1/survival?{query}").int_at("summary.parts") == count
+    }
+
+    _ = field.analyst.post("/part-types", `{"number":"K-1","name":"Knife"}`)
+    expect field.analyst.get("/part-types/2/survival").int_at("summary.parts") == 0
+    expect field.analyst.get("/part-types/3/survival").status() == 404
+    expect field.analyst.get("/part-types/1/survival?supplier=Alder").status() == 400
+    expect field.customer.get("/part-types/1/survival").status() == 403
+  })
+}
+
+test "the suggested age follows the part type's policy" {
+  with_field(field => {
+    log_five_parts(field.engineer)
+    (rita, path) = (field.analyst, "/part-types/1/survival")
+    expect rita.get(path).text_at("summary.suggestion.verdict") == "too_few_parts"
+
+    _ = rita.patch("/part-types/1/policy", `{"min_at_risk":3,"target_survival":0.5}`)
+    expect rita.get(path).json_at("summary.suggestion")
+      == `{"verdict":"lasts_beyond","replace_at_hours":null,"lasts_beyond_hours":200}`
+    _ = rita.patch("/part-types/1/policy", `{"min_at_risk":2}`)
+    expect rita.get(path).int_at("summary.suggestion.replace_at_hours") == 400
+
+    for bad in [`{"min_at_risk":1}`, `{"target_survival":1}`, `{"target_survival":0}`] {
+      expect rita.patch("/part-types/1/policy", bad).status() == 400
+    }
+
+    expect field.engineer.patch("/part-types/1/policy", `{"min_at_risk":3}`).status() == 403
+  })
+}
