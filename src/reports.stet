@@ -7,13 +7,15 @@ import server/verbs { Verbs }
 import ./access { Analyst }
 import ./advice { Advice, Assessment, Policy }
 import ./catalog
-import ./fleet { Cohorts, Observation }
+import ./fleet { Cohort, Cohorts, Observation }
 import ./inputs { Name }
 import ./life { Life }
+import ./statistics { Interval, LogRank }
 import ./survival { Share, Step }
 
 pub fn add_routes(edit router: http.Router<Text>) {
   router.read("GET /part-types/:id/survival", show_survival)
+  router.read("GET /part-types/:id/comparison", show_comparison)
 }
 
 data Filter is http.Query {
@@ -83,17 +85,20 @@ type Rounded = Decimal(6)
 // It rounds down, so a share that's shown as meeting the target does meet it.
 fn rounded(share: Share) -> Rounded { Rounded.units(share / (survival.whole / 1_000_000)) }
 
-data Line is Json {
+data Line {
   hours: Int,
   at_risk: Int,
   failed: Int,
   removed_working: Int,
   running: Int,
   survival: Rounded,
+  confidence_95: Interval?,
   has_enough_parts: Bool,
 }
 
-fn line(step: Step, policy: Policy) -> Line {
+Line is Json { writes_null = true }
+
+fn line(step: Step, confidence_95: Interval?, policy: Policy) -> Line {
   survival.Tally { hours, at_risk, failed, removed_working, running } = step.tally
   Line {
     hours,
@@ -102,6 +107,7 @@ fn line(step: Step, policy: Policy) -> Line {
     removed_working,
     running,
     survival: rounded(step.survival),
+    confidence_95,
     has_enough_parts: at_risk >= policy.min_at_risk,
   }
 }
@@ -110,7 +116,8 @@ data SurvivalTable is Json { policy: Policy, summary: Summary, rows: List<Line> 
 
 fn survival_table(lives: [Life], policy: Policy) -> SurvivalTable {
   assessment = advice.assess(lives, policy)
-  rows = assessment.steps.map(step => line(step, policy))
+  intervals = statistics.confidence_intervals(assessment.steps)
+  rows = List.filled_by(intervals.size, i => line(assessment.steps[i], intervals[i], policy))
   SurvivalTable { policy, summary: summarize(lives, assessment), rows }
 }
 
@@ -122,4 +129,44 @@ fn show_survival(
 ) -> SurvivalTable {
   (policy, cohorts) = load(analyst, id, filter)
   request.compute(() => survival_table(fleet.pool(cohorts, _ => true), policy))
+}
+
+// ## Comparing groups
+
+type Factor = supplier | revision | condition
+
+fn group_name(cohort: Cohort, by: Factor) -> Text {
+  match by {
+    :supplier => cohort.supplier
+    :revision => cohort.revision
+    :condition => cohort.condition
+  }
+}
+
+data Grouping is http.Query { by: Factor }
+data Group is Json { name: Text, summary: Summary, versus_others: LogRank }
+data Comparison is Json { policy: Policy, groups: List<Group> }
+
+fn compare_groups(cohorts: Cohorts, by: Factor, policy: Policy) -> Comparison {
+  pooled = survival.estimate(fleet.pool(cohorts, _ => true))
+  names = Set.of(cohorts.map((cohort, _) => group_name(cohort, by))).keys().sorted()
+  groups = names.map(name => {
+    lives = fleet.pool(cohorts, cohort => group_name(cohort, by) == name)
+    assessment = advice.assess(lives, policy)
+    versus_others = statistics.log_rank(assessment.steps, pooled)
+    Group { name, summary: summarize(lives, assessment), versus_others }
+  })
+
+  Comparison { policy, groups }
+}
+
+fn show_comparison(
+  analyst: Analyst,
+  request: http.Request,
+  id: Int,
+  grouping: Grouping,
+  filter: Filter,
+) -> Comparison {
+  (policy, cohorts) = load(analyst, id, filter)
+  request.compute(() => compare_groups(cohorts, grouping.by, policy))
 }

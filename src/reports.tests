@@ -74,3 +74,31 @@ test "the suggested age follows the part type's policy" {
     expect field.engineer.patch("/part-types/1/policy", `{"min_at_risk":3}`).status() == 403
   })
 }
+
+test "groups are compared by supplier, revision or working condition" {
+  with_field(field => {
+    log_five_parts(field.engineer)
+    for (query, expected) in [
+      ("by=supplier", "Adler 4, Brandt 1"),
+      ("by=revision", "A 4, B 1"),
+      ("by=condition", "dry 4, wet 1"),
+      ("by=revision&supplier=Adler", "A 3, B 1"),
+      ("by=supplier&revision=C", ""),
+    ] {
+      reply = field.analyst.get("/part-types/1/comparison?{query}")
+      groups = List.filled_by(reply.int_at("groups.size"), i => {
+        "{reply.text_at("groups.{i}.name")} {reply.int_at("groups.{i}.summary.parts")}"
+      })
+
+      expect groups.join(", ") == expected
+    }
+
+    // Brandt's part was one of five at the first failure, so its gap is 0.8, or two deviations.
+    brandt = field.analyst.get("/part-types/1/comparison?by=supplier")
+    expect brandt.json_at("groups.1.versus_others.expected_failures") == "0.2"
+    expect brandt.json_at("groups.1.versus_others.p_value").starts_with("0.0455")
+
+    expect field.analyst.get("/part-types/1/comparison?by=color").status() == 400
+    expect field.customer.get("/part-types/1/comparison?by=supplier").status() == 403
+  })
+}
