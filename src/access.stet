@@ -10,6 +10,7 @@ import server/http { SignedIn }
 import server/row_ids
 import server/tables
 import server/verbs { NoDatabase }
+import ./due { RunningPart }
 import ./fleet { Observation }
 
 // ## Callers
@@ -228,6 +229,20 @@ pub Parts is row_ids.Table {
 
 pub fn parts(_: Employee) -> sql.Rows<Parts> { Parts.rows().read_only() }
 pub fn editable_parts(_: Engineer) -> sql.Writable<Parts, sql.Everyone> { Parts.rows() }
+
+pub fn visible_running_parts(viewer: Viewer) -> sql.Rows<RunningPart> {
+  """
+    select part.id, machine.customer_id, part.machine_id, machine.serial, part.position,
+      part_type.number as part_number, part_type.name as part_name, part.variant_id,
+      part.condition, part_type.target_survival, part_type.min_at_risk, part.installed_hours,
+      part.removed_hours, part.removal_reason, machine.hours as machine_hours, machine.read_at
+    from {visible_machines(viewer)}
+      join {Parts.rows()} on part.machine_id = machine.id
+      join {Variants.rows()} on variant.id = part.variant_id
+      join {PartTypes.rows()} on part_type.id = variant.part_type_id
+    where part.removed_at is null
+    """
+}
 
 // Every customer's parts, without saying whose they are. A customer's due dates rest on all of
 // them, so any caller may have this, and package.stet keeps it for fleet.stet.

@@ -86,3 +86,33 @@ pub fn assess(lives: [Life], policy: Policy) -> Assessment {
   advice = advise(steps, policy)
   Assessment { steps, advice }
 }
+
+// ## The age for one running part
+
+// Which parts of the same variant an age was worked out from.
+pub type Basis = same_condition | all_conditions
+pub Basis is Json
+
+pub data Limit { hours: Size, basis: Basis }
+
+// `own` is the advice for the part's variant in its working condition, and `wider` is for that
+// variant in all conditions.
+pub fn limit(own: Advice, wider: Advice) -> Limit? {
+  claim if result is some(found) {
+    (if found.basis is :same_condition { own } else { wider }) == :replace_at(found.hours)
+  }
+
+  claim if own is :replace_at(hours) { result == some(Limit { hours, basis: :same_condition }) }
+  claim if wider is :replace_at(hours) and result is none {
+    own is :lasts_beyond(known) and hours <= known
+  }
+
+  // Harsher conditions elsewhere never make a part due at an age that its like are known to
+  // outlast.
+  claim if own is :lasts_beyond(known) and result is some(found) { found.hours > known }
+
+  if own is :replace_at(hours) { return Limit { hours, basis: :same_condition } }
+  :replace_at(hours) = wider else return none
+  if own is :lasts_beyond(known) and hours <= known { return none }
+  Limit { hours, basis: :all_conditions }
+}

@@ -37,3 +37,12 @@ test "precautionary replacements alone never bring an age" {
 test "parts that are dead on arrival don't make every new part due" {
   expect advice_for([0, 0], List.filled(10, 900)) == :fails_when_new
 }
+
+test "a part takes its own condition's age, or else one that its condition doesn't contradict" {
+  wider: Advice = :replace_at(500)
+  expect limit(:replace_at(900), wider) == Limit { hours: 900, basis: :same_condition }
+  expect limit(each(:too_few_parts, :fails_when_new, :lasts_beyond(499)), wider)
+    == Limit { hours: 500, basis: :all_conditions }
+  expect limit(:lasts_beyond(500), wider) is none
+  expect limit(:too_few_parts, :lasts_beyond(500)) is none
+}

@@ -13,6 +13,7 @@ import ./accounts
 import ./catalog
 import ./customers
 import ./database
+import ./due
 import ./logbook
 import ./machines
 import ./parts
@@ -26,6 +27,7 @@ fn add_routes(edit router: http.Router<Text>) {
   logbook.add_routes(edit router)
   parts.add_routes(edit router)
   reports.add_routes(edit router)
+  due.add_routes(edit router)
   router.health("/healthz", () => true)
 }
 
