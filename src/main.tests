@@ -1,0 +1,71 @@
+// Tests of every route at once, including any that's added later.
+import keys
+import server/access_test { Customer }
+import server/request_search
+import server/scenarios
+import ./scenes { add_past_part, add_user, admin, install_part, log_reading, with_server }
+
+with scenarios
+with keys.Keys, keys.KeyChecks = scenes.test_keys()
+
+fn with_catalog(scene: fn()) {
+  with_server(() => {
+    scenes.add_catalog()
+    scene()
+  })
+}
+
+// A customer with two machines, one of which has a part that's due.
+fn set_up_customer(name: Str) -> Customer {
+  id = scenes.add_customer(name)
+  engineer = add_user("{name}'s engineer", "engineer")
+  analyst = add_user("{name}'s analyst", "reliability")
+  _ = analyst.patch("/part-types/1/policy", `{"min_at_risk":2,"target_survival":0.95}`)
+  machine = scenes.add_machine("{name}-1", id)
+  _ = scenes.add_machine("{name}-2", id)
+  _ = add_past_part(engineer, (0, 0), (10, 100), position: "{name} jaw", machine: machine)
+  _ = install_part(engineer, 10, 100, position: "{name} jaw", machine: machine)
+  _ = log_reading(engineer, 50, 400, machine)
+  spare = log_reading(engineer, 60, 450, machine).int_at("id")
+  _ = engineer.delete("/machines/{machine}/log/{spare}")
+
+  person = add_user(name, "customer", id)
+  expect person.get("/customers/{id}/due-parts").int_at("parts.size") == 1
+  _ = person.get("/machines?after={person.get("/machines?limit=1").text_at("next")}")
+  Customer {
+    people: [person],
+    staff: [engineer, analyst, admin()],
+    staff_only: [
+      "/accounts/*",
+      "/suppliers",
+      "/conditions",
+      "/part-types/*",
+      "/parts/*",
+      "/machines/:id/log/*",
+      "/machines/:id/parts",
+      "/machines/:id/readings",
+      "/machines/:id/meter-replacements",
+      "POST /customers",
+      "POST /machines",
+      "PATCH /machines/:id",
+    ],
+    refused: [
+      (person, "POST PUT PATCH DELETE /*"),
+      (analyst, "POST PUT PATCH DELETE /* except /suppliers /conditions /part-types/*"),
+      (engineer, "POST PUT PATCH DELETE /* except /machines/* /parts/*"),
+    ],
+  }
+}
+
+test "each route keeps customers apart, and each role to its own work" {
+  set_time_limit(10m)
+  access_test.run(with_catalog, set_up_customer, [
+    // It would sign the test's own people out. accounts.tests covers it.
+    :untested("/accounts/:id/token"),
+  ])
+}
+
+test "no run of requests makes the server fail" (seed: request_search.Seed) {
+  set_time_limit(10m)
+  request_search.run(with_catalog, seed, set_up_customer, requests: 300)
+}
