@@ -24,10 +24,15 @@ fn add_routes(edit router: http.Router<Text>) {
   accounts.add_routes(edit router)
   catalog.add_routes(edit router)
   machines.add_routes(edit router)
-  logbook.add_routes(edit router)
-  parts.add_routes(edit router)
   reports.add_routes(edit router)
   due.add_routes(edit router)
+
+  // An entry that's logged years late has all of the later ones checked, and perhaps moved.
+  router.with(http.Options { time_limit: 2m, cpu: 2s }, group => {
+    logbook.add_routes(edit group)
+    parts.add_routes(edit group)
+  })
+
   router.health("/healthz", () => true)
 }
 

@@ -1,0 +1,151 @@
+#!/usr/bin/env python3
+"""Runs the built server on a large fleet and a long log, and checks its answers against a plain
+calculation. PARTS sets the fleet's size."""
+import collections
+import decimal
+import json
+import os
+import subprocess
+import time
+import urllib.error
+import urllib.request
+
+PARTS = int(os.environ.get("PARTS", 100_000))
+PARTS_PER_MACHINE = 100
+MACHINES = PARTS // PARTS_PER_MACHINE
+LONG_LOG = 175_000  # A reading every hour for twenty years.
+TOKEN = "a token for the large fleet"
+
+
+def call(method, path, body=None):
+    request = urllib.request.Request(
+        os.environ["URL"] + path,
+        method=method,
+        data=None if body is None else json.dumps(body).encode(),
+        headers={"authorization": f"Bearer {TOKEN}", "content-type": "application/json"},
+    )
+    began = time.monotonic()
+    with urllib.request.urlopen(request, timeout=120) as reply:
+        text = reply.read()
+    print(f"{time.monotonic() - began:6.2f} s  {method} {path}", flush=True)
+    return json.loads(text, parse_float=decimal.Decimal)
+
+
+def sql(statements):
+    command = ["psql", "-XAtq", "-v", "ON_ERROR_STOP=1", os.environ["DATABASE_URL"]]
+    return subprocess.run(command, input=statements, stdout=subprocess.PIPE, text=True, check=True).stdout
+
+
+def wait_for_server():
+    for _ in range(600):
+        try:
+            return urllib.request.urlopen(os.environ["URL"] + "/healthz").close()
+        except urllib.error.URLError:
+            time.sleep(0.1)
+    raise SystemExit("the server didn't start")
+
+
+def fill_database():
+    """All parts are of one type and one customer, which is the most work for each route."""
+    sql(f"""
+      select setseed(0.5);
+      insert into customer (name) values ('Dairy');
+      insert into condition (name) values ('dry'), ('wet');
+      insert into supplier (name) values ('Adler'), ('Brandt');
+      insert into part_type (number, name) values ('SJ-40', 'Sealing jaw');
+      insert into variant (part_type_id, supplier, revision) values (1, 'Adler', 'A'), (1, 'Brandt', 'A');
+
+      create function pg_temp.at(hours bigint) returns timestamptz language sql
+        return timestamptz '2000-01-01Z' + hours * interval '1 hour';
+      insert into machine (serial, customer_id, condition, hours, read_at)
+        select 'M-' || n, 1, case n % 3 when 0 then 'wet' else 'dry' end, hours, pg_temp.at(hours)
+        from (select n, case n when 1 then {LONG_LOG} else (random() * 60000)::bigint end as hours
+              from generate_series(1, {MACHINES}) n) drawn order by n;
+
+      create temporary table planned as
+        select *, case when life <= hours then life end as removed from (
+          select machine.*, n, 1 + (sqrt(-ln(1 - random())) * (20000 + n % 2 * 9000))::bigint as life
+          from machine, generate_series(1, {PARTS_PER_MACHINE}) n) drawn;
+
+      insert into entry (machine_id, at, reading, uncounted_hours, machine_hours, logged_by)
+        select id, pg_temp.at(hours), hours, 0, hours, 1 from (
+          select id, hours from machine union select id, 0 from machine
+          union select id, removed from planned where removed is not null
+          union select 1, generate_series(0, {LONG_LOG})) moments;
+      insert into part (machine_id, position, variant_id, condition, installed_at, installed_hours,
+                        removed_at, removed_hours, removal_reason)
+        select id, 'P' || n, 1 + n % 2, condition, pg_temp.at(0), 0, pg_temp.at(removed), removed,
+          case when removed is null then null when n % 5 = 0 then 'precaution' else 'failure' end
+        from planned;
+      analyze machine, variant, entry, part;
+    """)
+
+
+def read_lives(where):
+    rows = sql(f"""
+      select coalesce(removed_hours, hours) - installed_hours, coalesce(removal_reason, 'running')
+      from part join machine on machine.id = machine_id where {where}""")
+    return [(int(hours), end) for hours, end in (row.split("|") for row in rows.splitlines())]
+
+
+def plain_table(lives):
+    ended = collections.Counter(hours for hours, _ in lives)
+    failed = collections.Counter(hours for hours, end in lives if end == "failure")
+    at_risk, survival = len(lives), decimal.Decimal(1)
+    for hours in sorted(ended):
+        survival = survival * (at_risk - failed[hours]) / at_risk
+        yield hours, at_risk, failed[hours], survival
+        at_risk -= ended[hours]
+
+
+def plain_age(lives):
+    return next(hours for hours, at_risk, _, survival in plain_table(lives)
+                if survival < decimal.Decimal("0.9") and at_risk >= 10)
+
+
+def check_reports():
+    rows = call("GET", "/part-types/1/survival")["rows"]
+    for row, (hours, at_risk, failed, survival) in zip(rows, plain_table(read_lives("true")), strict=True):
+        assert (row["hours"], row["at_risk"], row["failed"]) == (hours, at_risk, failed), row
+        assert -1e-12 < survival - row["survival"] < 1e-6, row
+
+    groups = call("GET", "/part-types/1/comparison?by=supplier")["groups"]
+    for variant, group in zip([1, 2], groups, strict=True):
+        age = plain_age(read_lives(f"variant_id = {variant}"))
+        assert group["summary"]["suggestion"]["replace_at_hours"] == age, group
+        assert group["versus_others"]["p_value"] < 0.001, group
+
+    due = 0
+    for variant in [1, 2]:
+        for condition in ["dry", "wet"]:
+            lives = read_lives(f"variant_id = {variant} and part.condition = '{condition}'")
+            age = plain_age(lives)
+            due += sum(end == "running" and hours >= age for hours, end in lives)
+    assert len(call("GET", "/customers/1/due-parts")["parts"]) == due > 0
+
+
+def check_long_log():
+    """A meter replacement at the start of the long log moves every later entry, and its parts."""
+    before = read_lives("machine_id = 1 order by part.id")
+    call("POST", "/machines/1/meter-replacements", {"at": "2000-01-01T00:30:00Z", "reading": 7, "new_reading": 0})
+    assert call("GET", "/machines/1")["hours"] == LONG_LOG + 7
+    assert read_lives("machine_id = 1 order by part.id") == [(hours + 7, end) for hours, end in before]
+
+    latest = call("POST", "/machines/1/readings", {"at": "2021-01-01T00:00:00Z", "reading": LONG_LOG + 1})
+    assert latest["machine_hours"] == LONG_LOG + 8
+
+    # About as many corrections as fit in a request.
+    first = sql("select id from entry where machine_id = 1 order by at limit 3500").split()
+    corrections = [{"id": int(id), "reading": 0} for id in first[2:20]] + [{"id": int(id)} for id in first[20:]]
+    assert call("PATCH", "/machines/1/log", {"entries": corrections})["hours"] == LONG_LOG + 8
+
+
+server = subprocess.Popen([os.environ["PROGRAM"]], env={**os.environ, "ADMIN_TOKEN": TOKEN})
+try:
+    wait_for_server()
+    fill_database()
+    check_reports()
+    check_long_log()
+finally:
+    server.terminate()
+    server.wait()
