@@ -72,6 +72,8 @@ fn advise(steps: [Step], policy: Policy) -> Advice {
 pub data Assessment { steps: List<Step>, advice: Advice }
 
 pub fn assess(lives: [Life], policy: Policy) -> Assessment {
+  claim result.steps == survival.estimate(lives) and result.advice == advise(result.steps, policy)
+
   // No age is named that too few parts have reached.
   claim if result.advice is :replace_at(hours) | :lasts_beyond(hours) {
     observed_at(lives, hours) >= policy.min_at_risk

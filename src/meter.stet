@@ -73,6 +73,9 @@ pub fn machine_hours(first_hours: Int, log: [Entry]) -> List<Int> {
 // A machine has one entry for each moment, which all that's logged for that moment shares. Returns
 // the entry that says both `a` and `b`, or none if they disagree.
 pub fn merge(a: Entry, b: Entry) -> Entry? {
+  claim if a == b { result == some(a) }
+  claim if a.new_reading is none and b.new_reading is none and a != b { result is none }
+
   // A replacement is never lost to a reading that's logged with it.
   claim if result is some(merged) and a.new_reading is not none { merged == a }
   claim if result is some(merged) and b.new_reading is not none { merged == b }
