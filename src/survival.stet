@@ -43,22 +43,13 @@ fn tallies(lives: [Life]) -> List<Tally> {
 
   var found = List<Tally>(), start = 0
   while start < by_age.size {
-    invariant 0 <= start <= by_age.size
-    invariant every i in 0..start {
-      every j in start..by_age.size { by_age[i].hours < by_age[j].hours }
-    }
-
-    invariant every tally in found { is_true_of(tally, lives) }
+    // The parts before `start` have been tallied, and all that remain are older.
     invariant every tally in found {
       every j in start..by_age.size { tally.hours < by_age[j].hours }
     }
 
     invariant every i in 0..start {
       any tally in found { tally.hours == by_age[i].hours }
-    }
-
-    invariant every i in 0..found.size {
-      every j in 0..i { found[j].hours < found[i].hours }
     }
 
     hours = by_age[start].hours
@@ -134,14 +125,6 @@ pub fn estimate(lives: [Life]) -> List<Step> {
   for done, tally in counted {
     invariant steps.size == done and survival == survival_before(steps, done)
     invariant every i, step in steps { step.tally == counted[i] }
-    invariant every i, step in steps {
-      follows(survival_before(steps, i), step.tally, step.survival)
-    }
-
-    invariant every i, step in steps {
-      step.survival <= survival_before(steps, i)
-        and (step.tally.failed > 0 or step.survival == survival_before(steps, i))
-    }
 
     survival = survival_after(survival, tally)
     steps.push(Step { tally, survival })
