@@ -1,3 +1,83 @@
 # Machine Part Survival Tables
 
-An HTTP service on Postgres that estimates how many operating hours machine parts last. SPEC.md describes it.
+An HTTP service on Postgres that estimates how many operating hours machine parts last, counting those that are still running. Service engineers log installations, hour-meter readings, failures and precautionary replacements. Reliability staff get Kaplan-Meier tables, comparisons and suggested replacement ages, and customers see which of their own parts are due. NOTES.md has the rules, and the questions that the spec left open.
+
+## Running it
+It needs Postgres 14 or later. `stet build` writes the program to tmp/main, and `stet release` writes one for production to out/.
+
+    export ADMIN_TOKEN=$(openssl rand -hex 16)
+    kit/bin/with-database tmp/main &
+
+That serves http://127.0.0.1:8080 on a development database. In production, set `DATABASE_URL` and run the program itself, which creates its tables. `HOST` and `PORT` say where it listens, and `HOSTS` lists the names that it answers to.
+
+## An example
+The admin may do everything, so this uses one token. A sealing jaw goes in when the meter shows 5,000, the meter is replaced at 6,000, and the jaw fails when the new one shows 300.
+
+    api() { curl -s "127.0.0.1:8080$1" -H "Authorization: Bearer $ADMIN_TOKEN" ${2:+--json "$2"}; echo; }
+    api /customers '{"name": "Molkerei Süd"}'
+    api /suppliers '{"name": "Adler"}'
+    api /conditions '{"name": "wet"}'
+    api /part-types '{"number": "SJ-40", "name": "Sealing jaw"}'
+    api /part-types/1/variants '{"supplier": "Adler", "revision": "A"}'
+    api /machines '{"serial": "M-1", "customer_id": 1, "condition": "wet"}'
+
+    api /machines/1/parts '{"at": "2025-01-10T08:00:00Z", "reading": 5000, "position": "left jaw", "variant_id": 1}'
+    api /machines/1/meter-replacements '{"at": "2025-05-02T08:00:00Z", "reading": 6000, "new_reading": 0}'
+    api /parts/1/removal '{"at": "2025-06-20T08:00:00Z", "reading": 300, "reason": "failure"}'
+
+    api /part-types/1/survival    # One failure, at 1,300 hours. That's too few parts for a suggestion.
+    api '/part-types/1/comparison?by=supplier'
+    api '/customers/1/due-parts?within_hours=500'
+
+    api /accounts '{"name": "Greta", "role": "customer", "customer_id": 1}'
+    api /accounts/2/token '{}'
+
+## Routes
+Each request needs `Authorization: Bearer TOKEN`, apart from `GET /healthz`. The roles are `customer`, `engineer`, `reliability` and `admin`, and the last three are employees. A field with `?` is optional.
+
+| Route | Who | Input |
+|-|-|-|
+| `GET`, `POST /accounts` | admin | `name`, `role`, and a customer's `customer_id` |
+| `POST`, `DELETE /accounts/:id/token` | admin | Replaces or revokes the token |
+| `POST /customers` | admin | `name` |
+| `POST /suppliers`, `/conditions` | reliability | `name` |
+| `POST /part-types` | reliability | `number`, `name` |
+| `POST /part-types/:id/variants` | reliability | `supplier`, `revision` |
+| `GET` on those four | employees | |
+| `PATCH /part-types/:id/policy` | reliability | `target_survival?` (0.9 at first), `min_at_risk?` (10 at first) |
+| `POST /machines`, `PATCH /machines/:id` | engineer | `serial`, `customer_id`, `condition` |
+| `POST /machines/:id/readings` | engineer | `at`, `reading` |
+| `POST /machines/:id/meter-replacements` | engineer | `at`, the old meter's `reading`, `new_reading`, and `uncounted_hours?` that the machine ran after the old one stopped |
+| `POST /machines/:id/parts` | engineer | `at`, `reading`, `position`, `variant_id`, `condition?`, and a past part's `removal?` |
+| `POST /parts/:id/removal` | engineer | `at`, `reading`, `reason` (`failure`, `precaution` or `other`). A replacement is a removal and then an installation |
+| `PATCH /machines/:id/log` | engineer | `entries`, each with its `id` and any of `at`, `reading`, `new_reading` and `uncounted_hours` |
+| `DELETE /machines/:id/log/:entry_id`, `/parts/:id` | engineer | Withdraws what was logged wrongly |
+| `GET /machines/:id/log`, `/machines/:id/parts`, `/parts/:id` | employees | `running?`, for a machine's parts |
+| `GET /part-types/:id/survival` | reliability | `supplier?`, `revision?`, `condition?` |
+| `GET /part-types/:id/comparison` | reliability | `by` (`supplier`, `revision` or `condition`), and the same filters |
+| `GET /customers`, `/machines`, `/machines/:id` | all, a customer only their own | `customer_id?` and `serial?`, for machines |
+| `GET /customers/:id/due-parts` | all, a customer only their own | `within_hours?` also lists those that soon will be |
+
+A list of `items` comes 100 at a time, and its `next` is the `after` for the next page. A write that's repeated with the same `Idempotency-Key` header is done once, except that asking for a token always makes a new one.
+
+A table has a row for each age at which a part failed, was removed or was last seen running, with the survival and its 95% interval. A comparison has each group's failures beside those expected if all parts were alike, and the log-rank `p_value` of that group against the rest. Each group's suggestion has one of these verdicts:
+
+| `verdict` | Meaning |
+|-|-|
+| `replace_at` | `replace_at_hours` is the first age with less than the target surviving |
+| `lasts_beyond` | The target is met up to `lasts_beyond_hours`, and after that too few parts remain. No age is suggested |
+| `fails_when_new` | The target is missed at age 0, where replacing wouldn't help |
+| `too_few_parts` | The group has fewer than `min_at_risk` parts |
+
+## How sure it is
+**Proved,** of the calculations, for any log and any group of parts that they're given:
+- A machine's hours grow by just what each meter counted, plus the hours declared as uncounted. So they never fall, and a new meter doesn't reset them. A part's age is the difference between two of them.
+- A part counts as failed only if it was removed for a failure. Running parts and those removed while working count as observed up to their age, and every count in a table is right.
+- Each survival is the one before it times the share that didn't fail, to 18 places. Only a real failure lowers it.
+- The suggested age is the first with less than the target surviving, and it's given whenever it's above 0 and enough parts have reached it. No age is suggested that fewer than `min_at_risk` parts of the group have reached.
+
+**Checked by the database on every write:** a position holds one part at a time, a removal follows its installation, a removal's reason never changes, and a part's hours are those in its machine's log.
+
+**Only tested:** saving the hours, loading and grouping the parts, writing the replies, the due list, and who may see and do what. So are the intervals and the log-rank test, against a published trial. test/large_fleet.py checks the built server against a separate calculation.
+
+Tables are worked out on each request. On four cores, with a million parts of one type, a table took under a second and a due list 2.5 s. A meter replacement logged behind 175,000 later readings took 10 s.

@@ -1,5 +1,10 @@
 // A field service API on Postgres, which estimates how long machine parts last. Any number of
-// copies can share the database.
+// copies can share the database. NOTES.md has the rules that must always hold.
+//
+// The calculations use no database: meter.stet has a machine's hours, life.stet a part's age,
+// survival.stet the tables, advice.stet the replacement ages and statistics.stet the comparisons.
+// database.stet has the schema, access.stet says who may do what, and `add_routes` leads to the
+// rest.
 
 import cores
 import keys
