@@ -4,7 +4,7 @@ import server/access_test { Customer }
 import server/request_search
 import server/scenarios
 import ./scenes {
-  add_past_part, add_user, admin, install_part, log_reading, remove_part, with_server,
+  add_past_part, add_user, admin, install_part, log_reading, on_day, remove_part, with_server,
 }
 
 with scenarios
@@ -24,18 +24,20 @@ fn set_up_customer(name: Str) -> Customer {
   analyst = add_user("{name}'s analyst", "reliability")
   _ = analyst.patch("/part-types/1/policy", `{"min_at_risk":2,"target_survival":0.95}`)
   machine = scenes.add_machine("{name}-1", id)
-  _ = scenes.add_machine("{name}-2", id)
+  other = scenes.add_machine("{name}-2", id)
   _ = add_past_part(engineer, (0, 0), (10, 100), position: "{name} jaw", machine: machine)
   belt = install_part(engineer, 0, 0, position: "{name} belt", variant: 2, machine: machine)
   _ = install_part(engineer, 10, 100, position: "{name} jaw", machine: machine)
-  _ = log_reading(engineer, 50, 400, machine)
-  spare = log_reading(engineer, 60, 450, machine).int_at("id")
-  _ = engineer.delete("/machines/{machine}/log/{spare}")
+  slip = log_reading(engineer, 49, 440, machine).int_at("id")
+  correction = on_day(50, 400).put("id", slip).finish()
+  _ = engineer.patch("/machines/{machine}/log", `{"entries":[` + correction + "]}")
+  spare = log_reading(engineer, 60, 450, other).int_at("id")
 
   person = add_user(name, "customer", id)
   expect person.get("/customers/{id}/due-parts").int_at("parts.size") == 1
   _ = person.get("/machines?after={person.get("/machines?limit=1").text_at("next")}")
   _ = remove_part(engineer, belt.int_at("id"), 50, 400, "precaution")
+  _ = engineer.delete("/machines/{other}/log/{spare}")
   Customer {
     people: [person],
     staff: [engineer, analyst, admin()],
