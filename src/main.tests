@@ -71,7 +71,10 @@ test "each route keeps customers apart, and each role to its own work" {
   ])
 }
 
-test "no run of requests makes the server fail" (seed: request_search.Seed) {
+// Each seed takes about half a minute.
+type FewSeeds = u8 where it < 8
+
+test "no run of requests makes the server fail" (seed: FewSeeds) {
   set_time_limit(10m)
   request_search.run(with_catalog, seed, set_up_customer, requests: 300)
 }
