@@ -39,6 +39,11 @@ spec fn first_misses_target(steps: [Step], index: Int, step: Step, policy: Polic
     and step.survival < policy.target()
 }
 
+// At `index`, the table has ended or too few parts are observed.
+spec fn runs_short_at(steps: [Step], index: Int, policy: Policy) -> Bool {
+  if steps.get(index) is some(step) { step.tally.at_risk < policy.min_at_risk } else { true }
+}
+
 fn advise(steps: [Step], policy: Policy) -> Advice {
   claim every i, step in steps {
     if step.tally.hours > 0 and first_misses_target(steps, i, step, policy) {
@@ -52,9 +57,17 @@ fn advise(steps: [Step], policy: Policy) -> Advice {
     }
   }
 
+  claim (result is :too_few_parts) == runs_short_at(steps, 0, policy)
+  claim (result is :fails_when_new) == any i, step in steps {
+    step.tally.hours == 0 and first_misses_target(steps, i, step, policy)
+  }
+
+  // It's the last age with enough parts, and not just one of them.
   claim if result is :lasts_beyond(hours) {
     any i, step in steps {
-      step.tally.hours == hours and is_on_target(steps, i + 1, policy)
+      step.tally.hours == hours
+        and is_on_target(steps, i + 1, policy)
+        and runs_short_at(steps, i + 1, policy)
     }
   }
 
@@ -82,6 +95,16 @@ pub fn assess(lives: [Life], policy: Policy) -> Assessment {
   // Nobody is told to replace a new part, or on the strength of parts that still worked.
   claim if result.advice is :replace_at(hours) {
     hours > 0 and any part in lives { part.hours == hours and part.outcome is :failed }
+  }
+
+  // Too few parts are never an excuse while there are enough.
+  claim (result.advice is :too_few_parts) == (lives.size < policy.min_at_risk)
+  claim if result.advice is :lasts_beyond(hours) {
+    observed_at(lives, hours + 1) < policy.min_at_risk
+  }
+
+  claim if result.advice is :fails_when_new {
+    any part in lives { part.hours == 0 and part.outcome is :failed }
   }
 
   steps = survival.estimate(lives)

@@ -23,6 +23,12 @@ test "no age is suggested once too few parts remain" {
   expect advice_for([], []) == :too_few_parts
 }
 
+test "a group lasts beyond the last age with enough parts, which rules out an earlier fallback" {
+  own = advice_for([], [100, 300] + List.filled(9, 600) + [900])
+  expect own == :lasts_beyond(600)
+  expect limit(own, :replace_at(500)) is none
+}
+
 test "parts that keep going push the age out" {
   failed: List<Size> = List.filled_by(12, i => (i + 1) * 100)
   expect advice_for(failed, []) == :replace_at(200)
