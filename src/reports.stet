@@ -7,11 +7,11 @@ import server/verbs { Verbs }
 import ./access { Analyst }
 import ./advice { Advice, Assessment, Policy }
 import ./catalog
-import ./fleet { Cohort, Cohorts, Observation }
+import ./fleet { Cohort, Cohorts, Observation, lives_where }
 import ./inputs { Name }
 import ./life { Life }
 import ./statistics { Interval, LogRank }
-import ./survival { Share, Step }
+import ./survival { Share, Step, observed_at }
 
 pub fn add_routes(edit router: http.Router<Text>) {
   router.read("GET /part-types/:id/survival", show_survival)
@@ -48,9 +48,8 @@ data Suggestion { verdict: Literal, replace_at_hours: Int? = none, lasts_beyond_
 Suggestion is Json { writes_null = true }
 
 fn suggestion(given: Advice) -> Suggestion {
-  claim every hours: Size {
-    (result.replace_at_hours == some(hours)) == (given == :replace_at(hours))
-  }
+  claim result.replace_at_hours == if given is :replace_at(hours) { some(hours) } else { none }
+  claim result.lasts_beyond_hours == if given is :lasts_beyond(hours) { some(hours) } else { none }
 
   match given {
     :replace_at(hours) => Suggestion { verdict: "replace_at", replace_at_hours: hours }
@@ -68,7 +67,25 @@ data Summary is Json {
   suggestion: Suggestion,
 }
 
+spec fn Summary.counts(self, lives: [Life]) -> Bool {
+  @parts == lives.size
+    and @failed == lives.count(part => part.outcome == :failed)
+    and @removed_working == lives.count(part => part.outcome == :removed_working)
+    and @running == lives.count(part => part.outcome == :running)
+}
+
+// No age is named that too few of these parts have reached.
+spec fn Suggestion.is_supported(self, lives: [Life], policy: Policy) -> Bool {
+  (if @replace_at_hours is some(hours) { observed_at(lives, hours) >= policy.min_at_risk })
+    and (if @lasts_beyond_hours is some(hours) { observed_at(lives, hours) >= policy.min_at_risk })
+}
+
 fn summarize(lives: [Life], assessment: Assessment) -> Summary {
+  claim result.counts(lives) and result.suggestion == suggestion(assessment.advice)
+
+  // No part is left out, or counted under two outcomes.
+  claim result.failed + result.removed_working + result.running == result.parts
+
   Summary {
     parts: lives.size,
     failed: lives.count(part => part.outcome is :failed),
@@ -83,7 +100,11 @@ fn summarize(lives: [Life], assessment: Assessment) -> Summary {
 type Rounded = Decimal(6)
 
 // It rounds down, so a share that's shown as meeting the target does meet it.
-fn rounded(share: Share) -> Rounded { Rounded.units(share / (survival.whole / 1_000_000)) }
+fn rounded(share: Share) -> Rounded {
+  claim result.units * survival.whole <= share * 1_000_000 < (result.units + 1) * survival.whole
+
+  Rounded.units(share / (survival.whole / 1_000_000))
+}
 
 data Line {
   hours: Int,
@@ -97,6 +118,14 @@ data Line {
 }
 
 Line is Json { writes_null = true }
+
+spec fn Line.shows(self, step: Step, policy: Policy) -> Bool {
+  tally = step.tally
+  (@hours, @at_risk, @failed, @removed_working, @running)
+      == (tally.hours, tally.at_risk, tally.failed, tally.removed_working, tally.running)
+    and @survival == rounded(step.survival)
+    and @has_enough_parts == (tally.at_risk >= policy.min_at_risk)
+}
 
 fn line(step: Step, confidence_95: Interval?, policy: Policy) -> Line {
   survival.Tally { hours, at_risk, failed, removed_working, running } = step.tally
@@ -115,6 +144,12 @@ fn line(step: Step, confidence_95: Interval?, policy: Policy) -> Line {
 data SurvivalTable is Json { policy: Policy, summary: Summary, rows: List<Line> }
 
 fn survival_table(lives: [Life], policy: Policy) -> SurvivalTable {
+  claim result.policy == policy and result.summary.counts(lives)
+  claim result.summary.suggestion == suggestion(advice.assess(lives, policy).advice)
+  claim result.summary.suggestion.is_supported(lives, policy)
+  claim result.rows.size == survival.estimate(lives).size
+  claim every i, step in survival.estimate(lives) { result.rows[i].shows(step, policy) }
+
   assessment = advice.assess(lives, policy)
   intervals = statistics.confidence_intervals(assessment.steps)
   rows = List.filled_by(intervals.size, i => line(assessment.steps[i], intervals[i], policy))
@@ -147,9 +182,39 @@ data Grouping is http.Query { by: Factor }
 data Group is Json { name: Text, summary: Summary, versus_others: LogRank }
 data Comparison is Json { policy: Policy, groups: List<Group> }
 
+spec fn is_in_group(cohort: Cohort, by: Factor, name: Text) -> Bool {
+  (by is :supplier and name == cohort.supplier)
+    or (by is :revision and name == cohort.revision)
+    or (by is :condition and name == cohort.condition)
+}
+
+fn group_names(cohorts: Cohorts, by: Factor) -> List<Text> {
+  claim every cohort, _ in cohorts { result.count(name => is_in_group(cohort, by, name)) == 1 }
+
+  Set.of(cohorts.map((cohort, _) => group_name(cohort, by))).keys().sorted()
+}
+
 fn compare_groups(cohorts: Cohorts, by: Factor, policy: Policy) -> Comparison {
+  claim result.policy == policy
+  claim every cohort, _ in cohorts {
+    result.groups.count(group => is_in_group(cohort, by, group.name)) == 1
+  }
+
+  claim every group in result.groups {
+    lives = lives_where(cohorts, cohort => is_in_group(cohort, by, group.name))
+    group.summary.counts(lives) and group.summary.suggestion.is_supported(lives, policy)
+  }
+
+  claim every group in result.groups {
+    lives = fleet.pool(cohorts, cohort => group_name(cohort, by) == group.name)
+    group.summary.suggestion == suggestion(advice.assess(lives, policy).advice)
+  }
+
+  // No part is lost between the groups, or counted in two.
+  claim result.groups.sum(group => group.summary.parts) == cohorts.values().sum(lives => lives.size)
+
   pooled = survival.estimate(fleet.pool(cohorts, _ => true))
-  names = Set.of(cohorts.map((cohort, _) => group_name(cohort, by))).keys().sorted()
+  names = group_names(cohorts, by)
   groups = names.map(name => {
     lives = fleet.pool(cohorts, cohort => group_name(cohort, by) == name)
     assessment = advice.assess(lives, policy)
@@ -157,7 +222,41 @@ fn compare_groups(cohorts: Cohorts, by: Factor, policy: Policy) -> Comparison {
     Group { name, summary: summarize(lives, assessment), versus_others }
   })
 
+  prove groups.map(group => group.name) == names
+  prove every i, name in names {
+    groups[i].summary.parts == group_size(cohorts.entry_list(), by, name)
+  }
+
+  prove groups.map(group => group.summary.parts)
+    == names.map(name => group_size(cohorts.entry_list(), by, name))
+  proof group_sizes_add_up(cohorts.entry_list(), by, names)
+  prove groups.sum(group => group.summary.parts)
+    == names.sum(name => group_size(cohorts.entry_list(), by, name))
   Comparison { policy, groups }
+}
+
+spec fn group_size(cohorts: [MapEntry<Cohort, List<Life>>], by: Factor, name: Text) -> Int {
+  cohorts.filter(each => is_in_group(each.key, by, name)).flat_map(each => each.value).size
+}
+
+proof fn group_sizes_add_up(cohorts: [MapEntry<Cohort, List<Life>>], by: Factor, names: [Text]) {
+  require every each in cohorts { names.count(name => is_in_group(each.key, by, name)) == 1 }
+  claim names.sum(name => group_size(cohorts, by, name)) == cohorts.sum(each => each.value.size)
+
+  last = cohorts.last() else return
+  earlier = cohorts[..cohorts.size - 1]
+  group_sizes_add_up(earlier, by, names)
+  prove every name in names {
+    group_size(cohorts, by, name)
+      == group_size(earlier, by, name)
+        + if is_in_group(last.key, by, name) { last.value.size } else { 0 }
+  }
+
+  prove names.sum(name => group_size(cohorts, by, name))
+    == names.sum(name => group_size(earlier, by, name))
+      + names.sum(name => if is_in_group(last.key, by, name) { last.value.size } else { 0 })
+  prove names.sum(name => if is_in_group(last.key, by, name) { last.value.size } else { 0 })
+    == last.value.size * names.count(name => is_in_group(last.key, by, name))
 }
 
 fn show_comparison(

@@ -102,3 +102,9 @@ test "groups are compared by supplier, revision or working condition" {
     expect field.customer.get("/part-types/1/comparison?by=supplier").status() == 403
   })
 }
+
+test "each verdict has its own name" {
+  given: List<Advice> = [:replace_at(5), :lasts_beyond(5), :fails_when_new, :too_few_parts]
+  expect given.map(each => "{suggestion(each).verdict}").join(" ")
+    == "replace_at lasts_beyond fails_when_new too_few_parts"
+}
