@@ -6,9 +6,10 @@ import server/db { Tx }
 import server/http
 import server/verbs { Verbs }
 import ./access { Viewer }
-import ./advice { Basis, Limit, Policy }
-import ./fleet { Cohorts }
-import ./life { Span }
+import ./advice { Advice, Basis, Limit, Policy }
+import ./fleet { Cohorts, lives_where }
+import ./life { Life, Span }
+import ./survival { observed_at }
 
 pub fn add_routes(edit router: http.Router<Text>) {
   router.read("GET /customers/:id/due-parts", list_due_parts)
@@ -67,12 +68,134 @@ fn running_parts(edit tx: Tx, viewer: Viewer, customer_id: Int) -> List<RunningP
     """)
 }
 
+// ## Each part's replacement age
+
+// All that a group's advice depends on. With no `condition`, it's the variant in all of them.
+data Group { variant_id: Int, condition: Text?, policy: Policy }
+
+spec fn Group.lives(self, cohorts: Cohorts) -> [Life] {
+  lives_where(cohorts, cohort => {
+    cohort.variant_id == @variant_id and if @condition is some(name) { cohort.condition == name }
+  })
+}
+
+// Enough of the group's parts have reached the age, and one of them really failed at it.
+spec fn Group.supports(self, hours: Int, cohorts: Cohorts) -> Bool {
+  hours > 0
+    and observed_at(@lives(cohorts), hours) >= @policy.min_at_risk
+    and any part in @lives(cohorts) { part.hours == hours and part.outcome is :failed }
+}
+
+fn Group.advice(self, cohorts: Cohorts) -> Advice {
+  claim result == advice.assess(@lives(cohorts), @policy).advice
+  claim if result is :replace_at(hours) { @supports(hours, cohorts) }
+
+  lives = fleet.pool(cohorts, cohort => {
+    cohort.variant_id == @variant_id and (@condition is none or @condition == cohort.condition)
+  })
+
+  prove lives == @lives(cohorts)
+  advice.assess(lives, @policy).advice
+}
+
+spec fn group_of(part: RunningPart, basis: Basis) -> Group {
+  condition = if basis is :same_condition { some(part.condition) } else { none }
+  Group { variant_id: part.variant_id, condition, policy: part.policy }
+}
+
+spec fn limit_for(part: RunningPart, cohorts: Cohorts) -> Limit? {
+  advice.limit(
+    group_of(part, :same_condition).advice(cohorts),
+    group_of(part, :all_conditions).advice(cohorts),
+  )
+}
+
+// Returns each part's replacement age, if it has one. A group is assessed only once.
+fn limits_of(running: [RunningPart], cohorts: Cohorts) -> List<Limit?> {
+  claim result.size == running.size
+  claim every i, part in running { result[i] == limit_for(part, cohorts) }
+  claim every i, part in running {
+    if result[i] is some(limit) { group_of(part, limit.basis).supports(limit.hours, cohorts) }
+  }
+
+  var known = Map<Group, Advice>(), limits = List<Limit?>()
+  for done, part in running {
+    invariant every group, found in known { found == group.advice(cohorts) }
+    invariant every group, found in known {
+      if found is :replace_at(hours) { group.supports(hours, cohorts) }
+    }
+
+    invariant limits.size == done
+    invariant every i in 0..done { limits[i] == limit_for(running[i], cohorts) }
+    invariant every i in 0..done {
+      if limits[i] is some(limit) {
+        group_of(running[i], limit.basis).supports(limit.hours, cohorts)
+      }
+    }
+
+    own = Group { variant_id: part.variant_id, condition: part.condition, policy: part.policy }
+    wider = Group { variant_id: part.variant_id, condition: none, policy: part.policy }
+    limits.push(
+      advice.limit(
+        known.get_or_insert_by(own, () => own.advice(cohorts)),
+        known.get_or_insert_by(wider, () => wider.advice(cohorts)),
+      )
+    )
+  }
+
+  limits
+}
+
+// ## The list
+
+spec fn RunningPart.age(self) -> Int {
+  (@span.removed_hours else @machine_hours else 0) - @span.installed_hours
+}
+
+spec fn is_due_within(part: RunningPart, cohorts: Cohorts, hours: Int) -> Bool {
+  limit_for(part, cohorts) is some(limit) and part.age() + hours >= limit.hours
+}
+
+spec fn DuePart.describes(self, part: RunningPart, limit: Limit) -> Bool {
+  (@id, @machine_id, @serial, @position) == (part.id, part.machine_id, part.serial, part.position)
+    and (@part_number, @part_name, @read_at) == (part.part_number, part.part_name, part.read_at)
+    and (@hours, @replace_at_hours, @basis) == (part.age(), limit.hours, limit.basis)
+    and @hours_left == limit.hours - part.age()
+    and @is_due == (part.age() >= limit.hours)
+}
+
 // Lists the parts that are due within so many running hours, the most overdue first.
 fn due_list(running: [RunningPart], cohorts: Cohorts, within_hours: Size) -> DueList {
+  claim every row in result.parts {
+    any part in running {
+      limit_for(part, cohorts) is some(limit) and row.describes(part, limit)
+    }
+  }
+
+  // No customer is given an age that too few parts of the same variant have reached.
+  claim every row in result.parts {
+    any part in running {
+      part.id == row.id and group_of(part, row.basis).supports(row.replace_at_hours, cohorts)
+    }
+  }
+
+  // Each part that's due is listed once, and no other is.
+  claim every id: Int {
+    result.parts.count(row => row.id == id)
+      == running.count(part => part.id == id and is_due_within(part, cohorts, within_hours))
+  }
+
+  claim every i in 1..result.parts.size {
+    result.parts[i - 1].hours_left <= result.parts[i].hours_left
+  }
+
+  claim result.running == running.size
+  claim result.without_suggestion == running.count(part => limit_for(part, cohorts) is none)
+
   limits = limits_of(running, cohorts)
   var parts = List<DuePart>(), without_suggestion = 0
-  for part in running {
-    if limits.get((part.variant_id, part.condition)) is some(limit) {
+  for index, part in running {
+    if limits[index] is some(limit) {
       row = due_part(part, limit)
       if row.hours_left <= within_hours { parts.push(row) }
     } else {
@@ -82,22 +205,6 @@ fn due_list(running: [RunningPart], cohorts: Cohorts, within_hours: Size) -> Due
 
   parts.sort_by(part => (part.hours_left, part.id))
   DueList { parts, running: running.size, without_suggestion }
-}
-
-// Returns the replacement age of each variant and condition that has one.
-fn limits_of(running: [RunningPart], cohorts: Cohorts) -> Map<(Int, Text), Limit> {
-  var limits = Map<(Int, Text), Limit>()
-  for variant_id, policy in Map.of(running, part => (part.variant_id, part.policy)) {
-    wider = advice.assess(fleet.pool(cohorts, cohort => cohort.variant_id == variant_id), policy)
-    for cohort, lives in cohorts {
-      if cohort.variant_id != variant_id { continue }
-      if advice.limit(advice.assess(lives, policy).advice, wider.advice) is some(limit) {
-        limits[(variant_id, cohort.condition)] = limit
-      }
-    }
-  }
-
-  limits
 }
 
 fn due_part(part: RunningPart, limit: Limit) -> DuePart {

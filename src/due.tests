@@ -63,6 +63,44 @@ test "parts that are known to last in their own condition follow that condition'
   })
 }
 
+test "each part on one list takes its age from its own variant, under its own type's policy" {
+  with_field(field => {
+    (ann, rita, path) = (field.engineer, field.analyst, "/customers/1/due-parts")
+    _ = rita.post("/part-types", `{"number":"K-1","name":"Knife"}`)
+    _ = rita.post("/part-types/2/variants", `{"supplier":"Adler","revision":"A"}`)
+    for (position, variant) in [("jaw", 1), ("other jaw", 2), ("knife", 4)] {
+      _ = install_part(ann, day: 0, reading: 0, position: position, variant: variant)
+    }
+
+    // Of five parts, one fails in each hundred hours. The knives last ten hours more.
+    for n in 1..=4 {
+      _ = add_past_part(ann, (0, 0), (n * 10, n * 100), position: "jaw {n}", variant: 1)
+      _ = add_past_part(ann, (0, 0), (n * 10 + 1, n * 100 + 10), position: "knife {n}", variant: 4)
+    }
+
+    _ = log_reading(ann, day: 50, reading: 450)
+    for (jaws, knives, expected) in [
+      ((2, "0.9"), (2, "0.5"), "jaw -350 true, knife -140 true"),
+      ((2, "0.5"), (2, "0.9"), "knife -340 true, jaw -150 true"),
+      ((3, "0.5"), (4, "0.5"), "jaw -150 true"),
+      ((4, "0.5"), (3, "0.5"), "knife -140 true"),
+    ] {
+      for index, (enough, target) in [jaws, knives] {
+        policy = "\{\"min_at_risk\":{enough},\"target_survival\":{target}}"
+        expect rita.patch("/part-types/{index + 1}/policy", policy).status() == 200
+      }
+
+      expect listed(field.customer.get(path)) == expected
+    }
+
+    expect field.customer.get(path).body
+      == `{"parts":[{"id":3,"machine_id":1,"serial":"M-1","position":"knife","part_number":"K-1",`
+        + `"part_name":"Knife","hours":450,"read_at":"2020-02-20T00:00:00.000Z",`
+        + `"replace_at_hours":310,"hours_left":-140,"is_due":true,"basis":"same_condition"}],`
+        + `"running":3,"without_suggestion":2}`
+  })
+}
+
 test "a customer sees only their own due parts, and employees see anyone's" {
   with_field(field => {
     log_failures_elsewhere(field)
