@@ -219,7 +219,7 @@ pub type Parts {}
 
 Parts is tables.Shared {
   name = "part"
-  fixed = ["machine_id", "position"]
+  fixed = ["machine_id", "position", "variant_id", "condition"]
 }
 
 pub Parts is row_ids.Table {

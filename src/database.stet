@@ -138,5 +138,16 @@ pub Migrations is db.Schema {
           add column min_at_risk bigint not null default 10
         """,
     ),
+
+    // A running part's age is read from these. Both are null while the log is empty.
+    db_rules.always(
+      "machine_shows_latest_entry",
+      "machine",
+      """
+        hours is not distinct from (
+          select machine_hours from entry where machine_id = machine.id order by at desc limit 1)
+        and read_at is not distinct from (select max(at) from entry where machine_id = machine.id)
+        """,
+    ),
   ]
 }

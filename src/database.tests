@@ -1,8 +1,9 @@
 import error
 import keys
+import sql
 import server/scenarios
 import server/test_db
-import ./scenes { add_past_part, with_field }
+import ./scenes { add_machine, add_past_part, install_part, log_reading, with_field }
 
 with scenarios
 with keys.Keys, keys.KeyChecks = scenes.test_keys()
@@ -21,5 +22,80 @@ test "the database refuses to make a precaution a failure, or to give a part hou
     }
 
     expect field.engineer.get("/parts/1").text_at("outcome") == "removed_working"
+  })
+}
+
+// Runs a statement as another program might, and returns the server's reason if it's refused.
+fn refusal_of(statement: Sql) -> Text? {
+  with db.Pool = db.new_pool(), db.Db = test_db.of_scene() {
+    _ = db.execute(db.unchecked(statement)) catch e { return "{e}" }
+  }
+
+  none
+}
+
+test "the database ties a machine's hours, and so a running part's age, to its latest entry" {
+  with_field(field => {
+    _ = install_part(field.engineer, day: 0, reading: 100)
+    _ = log_reading(field.engineer, day: 10, reading: 150)
+    _ = add_machine("M-2")
+    statements: [Sql] = [
+      "update machine set hours = 151 where id = 1",
+      "update machine set hours = 100, read_at = '2020-01-01Z' where id = 1",
+      "update machine set read_at = '2020-01-12Z' where id = 1",
+      "update machine set hours = null, read_at = null where id = 1",
+      "update machine set hours = 0 where id = 2",
+      "update entry set machine_hours = 151 where id = 2",
+      "update entry set at = '2020-01-12Z' where id = 2",
+      "delete from entry where id = 2",
+      """
+        insert into entry (machine_id, at, reading, uncounted_hours, machine_hours, logged_by)
+        values (1, '2020-01-12Z', 160, 0, 160, 1)
+        """,
+    ]
+    for statement in statements {
+      expect (refusal_of(statement) else "saved").contains("machine_shows_latest_entry")
+    }
+
+    expect field.engineer.get("/parts/1").int_at("hours") == 50
+    together: Sql = """
+      with moved as (update entry set reading = 160, machine_hours = 160 where id = 2)
+      update machine set hours = 160 where id = 1
+      """
+    expect refusal_of(together) is none
+    expect field.engineer.get("/parts/1").int_at("hours") == 60
+  })
+}
+
+test "the database refuses to count a part twice, or to remove one by halves or too early" {
+  with_field(field => {
+    _ = add_past_part(field.engineer, from: (0, 0), to: (10, 100))
+    _ = install_part(field.engineer, day: 10, reading: 100)
+    cases: [(Sql, Str)] = [
+      (
+        """
+          insert into part (machine_id, position, variant_id, condition, installed_at, installed_hours)
+          values (1, 'JAW', 1, 'dry', '2020-01-11Z', 100)
+          """,
+        "another part",
+      ),
+      ("update part set installed_at = '2020-01-01Z', installed_hours = 0", "another part"),
+      (
+        "update part set removed_at = null, removed_hours = null, removal_reason = null",
+        "another part",
+      ),
+      (
+        """
+          update part set removed_at = '2020-01-01Z', removed_hours = 0, removal_reason = 'other'
+          where id = 2
+          """,
+        "before it's installed",
+      ),
+      ("update part set removal_reason = 'failure' where id = 2", "a value is invalid"),
+      ("update part set removed_hours = 99 where id = 1", "a link to another record"),
+    ]
+    for (statement, reason) in cases {
+      expect (refusal_of(statement) else "saved").contains(reason)
+    }
   })
 }

@@ -46,8 +46,10 @@ def wait_for_server():
 
 
 def fill_database():
-    """All parts are of one type and one customer, which is the most work for each route."""
+    """All parts are of one type and one customer, which is the most work for each route. It's one
+    transaction, since a machine's hours have to be its latest entry's at each commit."""
     sql(f"""
+      begin;
       select setseed(0.5);
       insert into customer (name) values ('Dairy');
       insert into condition (name) values ('dry'), ('wet');
@@ -78,6 +80,7 @@ def fill_database():
           case when removed is null then null when n % 5 = 0 then 'precaution' else 'failure' end
         from planned;
       analyze machine, variant, entry, part;
+      commit;
     """)
 
 
