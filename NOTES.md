@@ -20,8 +20,9 @@
 - A meter shows whole hours, up to 9,999,999. It may not run backward, or gain over 24 hours more than the time between two entries, counting `uncounted_hours`.
 - Entries may be logged in any order, dated from 1970 until ten minutes from now. Each has to fit between its neighbors.
 - A machine has one entry for each moment, which an installation, a removal and a meter replacement at that moment share. Their readings have to agree, and at a replacement either meter's will do.
-- A part whose successor is already logged has to be logged together with its `removal`.
+- A part whose successor is already logged has to be logged together with its `removal`. The installation has to fit the log first, and then the removal.
 - A wrong time or reading is corrected in the log, and the parts follow. For anything else that's wrong, such as a removal's reason, withdraw the part and log it again. Withdrawing deletes it, and leaves its readings in the log.
+- A request's corrections are made in their order, and none may move an entry to a moment that has one then. Their readings are checked together at the end.
 - A part keeps the working condition that it was installed in, even if its machine's changes. It goes with its machine to a new owner.
 - A part that's removed working, or last seen running, at the very age of a failure is still at risk at that age.
 - A survival of exactly the target meets it. Survival is shown rounded down to six places.

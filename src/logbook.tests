@@ -108,6 +108,18 @@ test "a corrected time can't put two parts in a position, or a removal before it
   })
 }
 
+test "a meter replacement that's moved later no longer adds to the entries that it passed" {
+  with_field(field => {
+    ann = field.engineer
+    _ = install_part(ann, day: 0, reading: 100)
+    _ = replace_meter(ann, day: 10, reading: 200, new_reading: 50)
+    _ = log_reading(ann, day: 20, reading: 150)
+    expect hours_in_log(ann) == [100, 200, 300]
+    expect send_corrections(ann, `{"id":2,"at":"2020-02-01T00:00:00Z"}`).status() == 200
+    expect hours_in_log(ann) == [100, 150, 200] and ann.get("/parts/1").int_at("hours") == 100
+  })
+}
+
 test "a meter replacement can be taken back, unless later readings depend on it" {
   with_field(field => {
     ann = field.engineer

@@ -72,9 +72,11 @@ pub fn add_machine(serial: Str, customer_id: Int = 1, condition: Str = "dry") ->
   admin().post("/machines", body.put("condition", condition).finish()).int_at("id")
 }
 
+pub fn start_of_day(day: Int) -> Moment { Moment.from_seconds(1_577_836_800 + day * 86_400) }
+
 // Begins the body of something that happened `day` days after the start of 2020.
 pub fn on_day(day: Int, reading: Int) -> json.Writer {
-  json.object().put("at", Moment.from_seconds(1_577_836_800 + day * 86_400)).put("reading", reading)
+  json.object().put("at", start_of_day(day)).put("reading", reading)
 }
 
 pub fn log_reading(client: TestClient, day: Int, reading: Int, machine: Int = 1) -> Reply {

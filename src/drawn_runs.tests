@@ -1,0 +1,222 @@
+// Sends drawn runs of late entries, corrections and withdrawals to the server and to a plain model,
+// and compares all the hours that follow from them.
+import json
+import keys
+import random { Rng }
+import tasks
+import server/scenarios { Reply, TestClient }
+import ./log_model { Machine, Removal, Request, Visit }
+import ./scenes { Field, on_day, start_of_day, with_field }
+
+with scenarios
+with keys.Keys, keys.KeyChecks = scenes.test_keys()
+
+// ## Drawing requests
+
+// So few that requests often name the same day.
+const days = 24
+
+// The reading is near a neighbor's, so that it often fits, and sometimes just doesn't.
+fn draw_visit(edit rng: Rng, machine: Machine, day: Int) -> Visit {
+  ran = [0, 0, 1, 2, 5, 9, 20, 48, 49, -1][rng.below(10)]
+  visits = machine.log.map(entry => entry.visit)
+  reading = if visits.last_where(visit => visit.day <= day) is some(before) {
+    before.shown_afterward() + if before.day == day and ran != 1 { 0 } else { ran }
+  } else {
+    (visits.first()?.reading else 500) - ran
+  }
+
+  Visit { day, reading: max(reading, 0) }
+}
+
+fn draw_replacement(edit rng: Rng, visit: Visit) -> Visit {
+  new_reading = [0, max(visit.reading - 7, 0), visit.reading + 3][rng.below(3)]
+  Visit { ..visit, new_reading, uncounted_hours: [0, 0, 4][rng.below(3)] }
+}
+
+fn draw_removal(edit rng: Rng, machine: Machine, installed_on: Int) -> Removal {
+  visit = draw_visit(edit rng, machine, max(installed_on + rng.below(8) - 1, 0))
+  reason = ["failure", "precaution", "other"][rng.below(3)]
+  Removal { day: visit.day, reading: visit.reading, reason }
+}
+
+fn draw_correction(edit rng: Rng, machine: Machine) -> (Int, Visit) {
+  entry = machine.log[rng.below(machine.log.size)]
+  was = entry.visit
+  visit = match rng.below(5) {
+    0 => Visit { ..was, day: max(was.day + rng.below(5) - 2, 0) }
+    1 => draw_visit(edit rng, machine, rng.below(days))
+    2 => Visit { ..was, reading: max(was.reading + rng.below(7) - 3, 0) }
+    3 => Visit { day: was.day, reading: was.reading }
+    else => draw_replacement(edit rng, was)
+  }
+
+  (entry.id, visit)
+}
+
+fn draw_request(edit rng: Rng, machine: Machine) -> Request {
+  day = rng.below(days)
+  visit = draw_visit(edit rng, machine, day)
+  part = rng.choice(machine.parts)
+  entry = rng.choice(machine.log)
+  match rng.below(16) {
+    0..=1 => :log(draw_replacement(edit rng, visit))
+    2..=4 => {
+      removal = if rng.below(2) == 0 { some(draw_removal(edit rng, machine, day)) } else { none }
+      :install(visit, ["jaw", "belt", "knife"][rng.below(3)], removal)
+    }
+    5..=6 if part is some(one) => :remove(one.id, draw_removal(edit rng, machine, one.from))
+    7 if part is some(one) => :withdraw_part(one.id)
+    8..=10 if entry is some(one) => :withdraw_entry(one.id)
+    11..=13 if entry is not none => {
+      :correct(List.filled_by(1 + rng.below(2), _ => draw_correction(edit rng, machine)))
+    }
+    else => :log(visit)
+  }
+}
+
+// ## Sending them
+
+fn visit_json(visit: Visit) -> json.Writer {
+  on_day(visit.day, visit.reading)
+    .put("new_reading", visit.new_reading)
+    .put("uncounted_hours", visit.uncounted_hours)
+}
+
+fn removal_json(removal: Removal) -> json.Writer {
+  on_day(removal.day, removal.reading).put("reason", removal.reason)
+}
+
+fn send(client: TestClient, machine_id: Int, request: Request) -> Reply {
+  path = "/machines/{machine_id}"
+  match request {
+    :log(visit) if visit.new_reading is none => {
+      scenes.log_reading(client, visit.day, visit.reading, machine_id)
+    }
+    :log(visit) => client.post("{path}/meter-replacements", visit_json(visit).finish())
+    :correct(corrections) => {
+      entries = corrections.map(((id, visit)) => visit_json(visit).put("id", id).finish())
+      client.patch("{path}/log", json.object().raw_list("entries", entries).finish())
+    }
+    :withdraw_entry(id) => client.delete("{path}/log/{id}")
+    :install(visit, position, removal) => {
+      var body = on_day(visit.day, visit.reading).put("position", position).put("variant_id", 1)
+      if removal is some(given) { body = body.object("removal", removal_json(given)) }
+      client.post("{path}/parts", body.finish())
+    }
+    :remove(id, removal) => client.post("/parts/{id}/removal", removal_json(removal).finish())
+    :withdraw_part(id) => client.delete("/parts/{id}")
+  }
+}
+
+// ## Comparing
+
+fn columns(reply: Reply, list: Str, names: [Str]) -> List<Text> {
+  List.filled_by(reply.int_at("{list}.size"), i => {
+    names.map(name => reply.json_at("{list}.{i}.{name}")).join(" ")
+  })
+}
+
+data Shown { latest: Text, log: List<Text>, parts: List<Text> }
+
+fn shown_by_server(client: TestClient, machine_id: Int, log: Reply) -> Shown {
+  machine = client.get("/machines/{machine_id}")
+  parts = client.get("/machines/{machine_id}/parts")
+  Shown {
+    latest: "{machine.json_at("read_at")} {machine.json_at("hours")}",
+    log: columns(log, "items", [
+      "at", "reading", "new_reading", "uncounted_hours", "machine_hours",
+    ]),
+    parts: columns(parts, "items", ["id", "installed_at", "removed_at", "outcome", "hours"]),
+  }
+}
+
+fn time_of(day: Int?) -> Text { json.encode(day.map(each => start_of_day(each))) }
+
+fn shown_by_model(machine: Machine) -> Shown {
+  last_day = machine.log.last()?.visit.day
+  log = machine.log.reversed().map(entry => {
+    Visit { day, reading, new_reading, uncounted_hours } = entry.visit
+    "{time_of(day)} {reading} {json.encode(new_reading)} {uncounted_hours} {machine.hours_on(day)}"
+  })
+
+  parts = machine.parts.sorted_by(part => part.id).map(part => {
+    times = "{time_of(part.from)} {time_of(part.to)}"
+    "{part.id} {times} {json.quote(part.outcome())} {machine.age_of(part)}"
+  })
+
+  latest = "{time_of(last_day)} {json.encode(last_day.map(day => machine.hours_on(day)))}"
+  Shown { latest, log, parts }
+}
+
+fn check_table(analyst: TestClient, machines: [Machine]) {
+  lives = machines.flat_map(machine => {
+    machine.parts.map(part => (machine.age_of(part), "{part.outcome()}"))
+  })
+
+  expected = Set.of(lives.map(life => life.0)).keys().sorted().map(age => {
+    ended = ["failed", "removed_working", "running"].map(outcome => {
+      "{lives.count(life => life.0 == age and life.1 == outcome)}"
+    })
+
+    "{age} {lives.count(life => life.0 >= age)} {ended.join(" ")}"
+  })
+
+  names = ["hours", "at_risk", "failed", "removed_working", "running"]
+  expect columns(analyst.get("/part-types/1/survival"), "rows", names) == expected
+}
+
+// Returns each state that the model can reach by giving these answers, in any order.
+fn explanations(machine: Machine, calls: [(Request, Reply)]) -> List<Machine> {
+  if calls.is_empty() { return [machine] }
+  var reached = List<Machine>()
+  for index, (request, reply) in calls {
+    var after = copy machine
+    new_id = if reply.status() == 201 { reply.int_at("id") } else { 0 }
+    if after.answer(request, new_id) == reply.status() {
+      reached.append(explanations(after, calls[..index] + calls[index + 1..]))
+    }
+  }
+
+  reached
+}
+
+fn compare_run(field: Field, seed: Int, rounds: Int, at_once: Int) {
+  _ = scenes.add_machine("M-2")
+  var saved = 0
+  var rng = random.new(u64(seed)), machines = [Machine {}, Machine {}]
+  for _ in 0..rounds {
+    // The second machine is there to show that a change stays within its own log.
+    index = if rng.below(5) == 0 { 1 } else { 0 }
+    requests = List.filled_by(at_once, _ => draw_request(edit rng, machines[index]))
+    calls =
+      tasks.map_index(at_once, i => (requests[i], send(field.engineer, index + 1, requests[i])))
+
+    log = field.engineer.get("/machines/{index + 1}/log")
+    shown = shown_by_server(field.engineer, index + 1, log)
+    possible = explanations(machines[index], calls)
+    expect possible.map(machine => shown_by_model(machine)).has(shown)
+
+    machines[index] = possible.first_where(machine => shown_by_model(machine) == shown) else never
+    size = machines[index].log.size
+    for i, edit entry in machines[index].log { entry.id = log.int_at("items.{size - 1 - i}.id") }
+    check_table(field.analyst, machines)
+    saved += calls.count(call => call.1.status() < 300)
+  }
+
+  // A run that's nearly all refused would show little.
+  expect saved * 3 >= rounds * at_once
+}
+
+// Each seed takes a few seconds.
+type FewSeeds = Int where 0 <= it < 12
+
+test "hours and ages agree with a plain model after each drawn request" (seed: FewSeeds) {
+  set_time_limit(5m)
+  with_field(field => compare_run(field, seed, rounds: 150, at_once: 1))
+}
+
+test "three requests at once end as they would have in some order" (seed: FewSeeds) {
+  set_time_limit(5m)
+  with_field(field => compare_run(field, seed, rounds: 40, at_once: 3))
+}
