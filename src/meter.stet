@@ -70,6 +70,28 @@ pub fn machine_hours(first_hours: Int, log: [Entry]) -> List<Int> {
   hours
 }
 
+// A change to a log only needs the hours worked out again from some entry before it.
+pub proof fn can_resume_anywhere(first_hours: Int, log: [Entry], from: Size) {
+  require from < log.size
+  claim if machine_hours(first_hours, log) returns whole
+      and machine_hours(whole[from], log[from..]) returns rest {
+    every i, hours in rest { hours == whole[from + i] }
+  }
+}
+
+// `longer` is `log` with a plain reading at `added`, which may be logged late or be withdrawn. It
+// makes no difference to the hours between any two other entries.
+pub proof fn reading_changes_no_age(log: [Entry], longer: [Entry], added: Size, a: Int, b: Int) {
+  require added < longer.size, log == longer.without(added), longer[added].new_reading is none
+  claim if machine_hours(a, log) returns before and machine_hours(b, longer) returns after {
+    every to in 0..log.size {
+      every from in 0..to {
+        before[to] - before[from] == after.without(added)[to] - after.without(added)[from]
+      }
+    }
+  }
+}
+
 // A machine has one entry for each moment, which all that's logged for that moment shares. Returns
 // the entry that says both `a` and `b`, or none if they disagree.
 pub fn merge(a: Entry, b: Entry) -> Entry? {
