@@ -2,7 +2,8 @@
 import keys
 import server/access_test { Customer }
 import server/request_search
-import server/scenarios
+import server/scenarios { TestClient, anonymous }
+import server/two_worlds
 import ./scenes {
   add_past_part, add_user, admin, install_part, log_reading, on_day, remove_part, with_server,
 }
@@ -69,6 +70,56 @@ test "each route keeps customers apart, and each role to its own work" {
     // It would sign the test's own people out. accounts.tests covers it.
     :untested("/accounts/:id/token"),
   ])
+}
+
+// Returns a person from each of customers 1 and 2.
+fn add_neighbors() -> (TestClient, TestClient) {
+  cy = add_user("cy", "customer", scenes.add_customer("Dairy"))
+  (cy, add_user("bo", "customer", scenes.add_customer("Bakery")))
+}
+
+// Customer 1 gets a part that's due, on the strength of two failures in customer 2's machine.
+fn make_part_due(cy: TestClient, variant: Int) {
+  _ = admin().patch("/part-types/1/policy", `{"min_at_risk":2}`)
+  _ = scenes.add_machine("M-1", 1)
+  _ = scenes.add_machine("M-2", 2)
+  _ = install_part(admin(), day: 0, reading: 0, variant: variant)
+  _ = log_reading(admin(), day: 100, reading: 900)
+  for position in ["left", "right"] {
+    _ = add_past_part(admin(), (0, 0), (100, 500), position: position, variant: variant, machine: 2)
+  }
+
+  expect cy.get("/customers/1/due-parts").int_at("parts.0.replace_at_hours") == 500
+}
+
+test "a customer learns nothing of another's machines and parts, beyond the suggested age" {
+  set_time_limit(5m)
+  two_worlds.run(with_catalog, worlds => {
+    (cy, bo) = add_neighbors()
+    make_part_due(cy, variant: 1)
+    _ = worlds.secretly(owner: bo, outsiders: [cy, anonymous()], () => {
+      machine = scenes.add_machine("Secret-3", 2)
+      _ = install_part(admin(), 0, 0, position: "secret belt", variant: 2, machine: machine)
+      _ = add_past_part(admin(), (0, 0), (100, 700), position: "secret jaw", machine: machine)
+      install_part(admin(), 0, 0, position: "secret knife", machine: machine)
+    })
+
+    worlds.also_get(["/machines?limit=1", "/customers?limit=1", "/machines?serial=Secret-3"])
+  })
+}
+
+test "a customer can't tell which supplier their part is from" {
+  set_time_limit(5m)
+  two_worlds.run(with_catalog, worlds => {
+    (cy, bo) = add_neighbors()
+    _ = worlds.secretly_either(
+      owner: admin(),
+      outsiders: [cy, bo],
+      () => admin().post("/part-types/1/variants", `{"supplier":"Adler","revision":"C"}`),
+      () => admin().post("/part-types/1/variants", `{"supplier":"Brandt","revision":"C"}`),
+    )
+    make_part_due(cy, variant: 4)
+  })
 }
 
 // Each seed takes about half a minute.
