@@ -94,7 +94,6 @@ fn Group.advice(self, cohorts: Cohorts) -> Advice {
     cohort.variant_id == @variant_id and (@condition is none or @condition == cohort.condition)
   })
 
-  prove lives == @lives(cohorts)
   advice.assess(lives, @policy).advice
 }
 

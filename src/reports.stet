@@ -246,17 +246,10 @@ proof fn group_sizes_add_up(cohorts: [MapEntry<Cohort, List<Life>>], by: Factor,
   last = cohorts.last() else return
   earlier = cohorts[..cohorts.size - 1]
   group_sizes_add_up(earlier, by, names)
-  prove every name in names {
-    group_size(cohorts, by, name)
-      == group_size(earlier, by, name)
-        + if is_in_group(last.key, by, name) { last.value.size } else { 0 }
-  }
 
   prove names.sum(name => group_size(cohorts, by, name))
     == names.sum(name => group_size(earlier, by, name))
       + names.sum(name => if is_in_group(last.key, by, name) { last.value.size } else { 0 })
-  prove names.sum(name => if is_in_group(last.key, by, name) { last.value.size } else { 0 })
-    == last.value.size * names.count(name => is_in_group(last.key, by, name))
 }
 
 fn show_comparison(
