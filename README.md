@@ -70,14 +70,28 @@ A table has a row for each age at which a part failed, was removed or was last s
 | `too_few_parts` | The group has fewer than `min_at_risk` parts |
 
 ## How sure it is
-**Proved,** of the calculations, for any log and any group of parts that they're given:
-- A machine's hours grow by just what each meter counted, plus the hours declared as uncounted. So they never fall, and a new meter doesn't reset them. A part's age is the difference between two of them.
-- A part counts as failed only if it was removed for a failure. Running parts and those removed while working count as observed up to their age, and every count in a table is right.
-- Each survival is the one before it times the share that didn't fail, to 18 places. Only a real failure lowers it.
+**Proved,** of the calculations, for any log and any parts that they're given, whenever they return:
+- A machine's hours grow by just what each meter counted, plus the hours declared as uncounted. So they never fall, and a new meter doesn't reset them. A part's age is the difference between two of them. Adding or withdrawing a plain reading leaves the hours between the other entries as they were.
+- A part counts as failed only if it was removed for a failure. Running parts and those removed while working count as observed up to their age, and every count in a table or a summary is right.
+- Each part in a batch of rows is filed once, under its own variant and condition. A comparison has each part in exactly one group, the one with its supplier, revision or condition.
+- Each survival is the one before it times the share that didn't fail, to 18 places, and is shown rounded down to six. Only a real failure lowers it.
 - The suggested age is the first with less than the target surviving, and it's given whenever it's above 0 and enough parts have reached it. No age is suggested that fewer than `min_at_risk` parts of the group have reached.
+- The verdict is `too_few_parts` just when the group has fewer than `min_at_risk` parts, and `fails_when_new` just when it has enough and misses the target at age 0. `lasts_beyond_hours` is the last age with enough parts.
+- On a due list, each age is the one suggested for that part's own variant, in its own condition or in all of them as `basis` says, under the policy that was read with the part. At least `min_at_risk` of those parts have reached that age, and one failed at it. Each part that's due is listed once, the most overdue first, and the list's counts are right.
 
-**Checked by the database on every write:** a position holds one part at a time, a removal follows its installation, a removal's reason never changes, and a part's hours are those in its machine's log.
+The proofs start at the rows that a query returned, and end at the record that's sent. They don't see SQL, JSON, the verdicts' names, or the handlers that pass one to the other.
 
-**Only tested:** saving the hours, loading and grouping the parts, writing the replies, the due list, and who may see and do what. So are the intervals and the log-rank test, against a published trial. test/large_fleet.py checks the built server against a separate calculation.
+**Checked by the database at each commit,** whichever program writes:
+- A position holds one part at a time, a removal doesn't come before its installation, and a removal's reason never changes.
+- A part's hours at its installation and its removal are those saved in its machine's log. A machine's hours, which give a running part its age, are those of its latest entry.
 
-Tables are worked out on each request. On four cores, with a million parts of one type, a table took under a second and a due list 2.5 s. A meter replacement logged behind 175,000 later readings took 10 s.
+The database doesn't check that an entry's saved hours follow from the readings before it. The server works those out on each change.
+
+**Only tested:**
+- Saving the hours. Drawn runs of late entries, meter replacements, corrections, withdrawals, installations and removals are compared with a plain model, one request at a time and three at once (src/drawn_runs.tests).
+- That the queries return the right parts, each once and with its own part type's policy, and that the replies are written correctly.
+- Who may see and do what. Every route but the two for tokens is tried in each role, and those two have tests of their own. A customer gets the same replies with and without another customer's machine and parts, as long as the suggested age stays the same, and whichever supplier their part is from. That age rests on every customer's parts, and a gap in the ids shows that other rows exist.
+- The intervals and the log-rank test, against a published trial.
+- The built server on a large fleet, against a separate calculation (test/large_fleet.py).
+
+Tables are worked out on each request. On four cores, with a million parts of one type, a table took under a second and a due list under 2 s. A meter replacement logged behind 175,000 later readings took 12 s.
