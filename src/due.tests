@@ -63,6 +63,25 @@ test "parts that are known to last in their own condition follow that condition'
   })
 }
 
+test "parts that fail when new in their own condition aren't promised another condition's life" {
+  with_field(field => {
+    ann = field.engineer
+    _ = field.analyst.patch("/part-types/1/policy", `{"min_at_risk":3,"target_survival":0.6}`)
+    wet = add_machine("M-2", add_customer("Bakery"), "wet")
+    for n in 1..=4 {
+      _ = add_past_part(ann, (0, 0), (500, 5000), position: "{n}", machine: wet)
+    }
+
+    for day in 0..2 { _ = add_past_part(ann, from: (day, 0), to: (day, 0)) }
+    _ = install_part(ann, day: 2, reading: 0)
+
+    own = field.analyst.get("/part-types/1/survival?condition=dry")
+    expect own.text_at("summary.suggestion.verdict") == "fails_when_new"
+    expect field.customer.get("/customers/1/due-parts?within_hours=9999").body
+      == `{"parts":[],"running":1,"without_suggestion":1}`
+  })
+}
+
 test "each part on one list takes its age from its own variant, under its own type's policy" {
   with_field(field => {
     (ann, rita, path) = (field.engineer, field.analyst, "/customers/1/due-parts")
