@@ -82,6 +82,19 @@ fn advise(steps: [Step], policy: Policy) -> Advice {
   if end == 0 { :too_few_parts } else { :lasts_beyond(steps[end - 1].tally.hours) }
 }
 
+// While enough of these parts were still observed, their survival fell below the target.
+pub spec fn are_known_to_fail_before(lives: [Life], hours: Int, policy: Policy) -> Bool {
+  lives.size <= Size.max_items() and any step in survival.estimate(lives) {
+    step.tally.hours < hours
+      and step.tally.at_risk >= policy.min_at_risk
+      and step.survival < policy.target()
+  }
+}
+
+pub spec fn Advice.warns_before(self, hours: Int) -> Bool {
+  self is :fails_when_new or self is :replace_at(age) and age < hours
+}
+
 pub data Assessment { steps: List<Step>, advice: Advice }
 
 pub fn assess(lives: [Life], policy: Policy) -> Assessment {
@@ -105,6 +118,11 @@ pub fn assess(lives: [Life], policy: Policy) -> Assessment {
 
   claim if result.advice is :fails_when_new {
     any part in lives { part.hours == 0 and part.outcome is :failed }
+  }
+
+  // If the parts are known to miss the target, the advice says so, and no later than they do.
+  claim every hours: Int {
+    if are_known_to_fail_before(lives, hours, policy) { result.advice.warns_before(hours) }
   }
 
   steps = survival.estimate(lives)

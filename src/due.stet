@@ -86,9 +86,16 @@ spec fn Group.supports(self, hours: Int, cohorts: Cohorts) -> Bool {
     and any part in @lives(cohorts) { part.hours == hours and part.outcome is :failed }
 }
 
+spec fn Group.fails_before(self, hours: Int, cohorts: Cohorts) -> Bool {
+  advice.are_known_to_fail_before(@lives(cohorts), hours, @policy)
+}
+
 fn Group.advice(self, cohorts: Cohorts) -> Advice {
   claim result == advice.assess(@lives(cohorts), @policy).advice
   claim if result is :replace_at(hours) { @supports(hours, cohorts) }
+  claim every hours: Int {
+    if @fails_before(hours, cohorts) { result.warns_before(hours) }
+  }
 
   lives = fleet.pool(cohorts, cohort => {
     cohort.variant_id == @variant_id and (@condition is none or @condition == cohort.condition)
@@ -117,6 +124,12 @@ fn limits_of(running: [RunningPart], cohorts: Cohorts) -> List<Limit?> {
     if result[i] is some(limit) { group_of(part, limit.basis).supports(limit.hours, cohorts) }
   }
 
+  claim every i, part in running {
+    if result[i] is some(limit) {
+      not group_of(part, :same_condition).fails_before(limit.hours, cohorts)
+    }
+  }
+
   var known = Map<Group, Advice>(), limits = List<Limit?>()
   for done, part in running {
     invariant every group, found in known { found == group.advice(cohorts) }
@@ -124,11 +137,23 @@ fn limits_of(running: [RunningPart], cohorts: Cohorts) -> List<Limit?> {
       if found is :replace_at(hours) { group.supports(hours, cohorts) }
     }
 
+    invariant every group, found in known {
+      every hours: Int {
+        if group.fails_before(hours, cohorts) { found.warns_before(hours) }
+      }
+    }
+
     invariant limits.size == done
     invariant every i in 0..done { limits[i] == limit_for(running[i], cohorts) }
     invariant every i in 0..done {
       if limits[i] is some(limit) {
         group_of(running[i], limit.basis).supports(limit.hours, cohorts)
+      }
+    }
+
+    invariant every i in 0..done {
+      if limits[i] is some(limit) {
+        not group_of(running[i], :same_condition).fails_before(limit.hours, cohorts)
       }
     }
 
@@ -175,6 +200,15 @@ fn due_list(running: [RunningPart], cohorts: Cohorts, within_hours: Size) -> Due
   claim every row in result.parts {
     any part in running {
       part.id == row.id and group_of(part, row.basis).supports(row.replace_at_hours, cohorts)
+    }
+  }
+
+  // Whichever group an age is from, no customer is told to run a part past the age at which its
+  // like are known to miss the target.
+  claim every row in result.parts {
+    any part in running {
+      part.id == row.id
+        and not group_of(part, :same_condition).fails_before(row.replace_at_hours, cohorts)
     }
   }
 
