@@ -77,7 +77,7 @@ A table has a row for each age at which a part failed, was removed or was last s
 - Each survival is the one before it times the share that didn't fail, to 18 places, and is shown rounded down to six. Only a real failure lowers it.
 - The suggested age is the first with less than the target surviving, and it's given whenever it's above 0 and enough parts have reached it. No age is suggested that fewer than `min_at_risk` parts of the group have reached.
 - The verdict is `too_few_parts` just when the group has fewer than `min_at_risk` parts, and `fails_when_new` just when it has enough and misses the target at age 0. `lasts_beyond_hours` is the last age with enough parts.
-- On a due list, each age is the one suggested for that part's own variant, in its own condition or in all of them as `basis` says, under the policy that was read with the part. At least `min_at_risk` of those parts have reached that age, and one failed at it. Each part that's due is listed once, the most overdue first, and the list's counts are right.
+- On a due list, each age is the one suggested for that part's own variant, in its own condition or in all of them as `basis` says, under the policy that was read with the part. At least `min_at_risk` of those parts have reached that age, and one failed at it. No age is later than one at which the table for the part's own condition has enough parts and is below the target. Each part that's due is listed once, the most overdue first, and the list's counts are right.
 
 The proofs start at the rows that a query returned, and end at the record that's sent. They don't see SQL, JSON, the verdicts' names, or the handlers that pass one to the other.
 

@@ -147,7 +147,7 @@ pub fn limit(own: Advice, wider: Advice) -> Limit? {
 
   claim if own is :replace_at(hours) { result == some(Limit { hours, basis: :same_condition }) }
   claim if wider is :replace_at(hours) and result is none {
-    own is :lasts_beyond(known) and hours <= known
+    own is :fails_when_new or own is :lasts_beyond(known) and hours <= known
   }
 
   // Harsher conditions elsewhere never make a part due at an age that its like are known to
@@ -155,6 +155,7 @@ pub fn limit(own: Advice, wider: Advice) -> Limit? {
   claim if own is :lasts_beyond(known) and result is some(found) { found.hours > known }
 
   if own is :replace_at(hours) { return Limit { hours, basis: :same_condition } }
+  if own is :fails_when_new { return none }
   :replace_at(hours) = wider else return none
   if own is :lasts_beyond(known) and hours <= known { return none }
   Limit { hours, basis: :all_conditions }

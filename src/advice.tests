@@ -47,8 +47,8 @@ test "parts that are dead on arrival don't make every new part due" {
 test "a part takes its own condition's age, or else one that its condition doesn't contradict" {
   wider: Advice = :replace_at(500)
   expect limit(:replace_at(900), wider) == Limit { hours: 900, basis: :same_condition }
-  expect limit(each(:too_few_parts, :fails_when_new, :lasts_beyond(499)), wider)
+  expect limit(each(:too_few_parts, :lasts_beyond(499)), wider)
     == Limit { hours: 500, basis: :all_conditions }
-  expect limit(:lasts_beyond(500), wider) is none
+  expect limit(each(:lasts_beyond(500), :fails_when_new), wider) is none
   expect limit(:too_few_parts, :lasts_beyond(500)) is none
 }
