@@ -55,6 +55,13 @@ test "a table is of the parts that pass every filter" {
   })
 }
 
+test "a revision that's misspelled is refused, and not reported as having too few parts" {
+  with_field(field => {
+    log_five_parts(field.engineer)
+    expect field.analyst.get("/part-types/1/survival?revision=a").status() == 400
+  })
+}
+
 test "the suggested age follows the part type's policy" {
   with_field(field => {
     log_five_parts(field.engineer)
