@@ -62,6 +62,27 @@ test "a revision that's misspelled is refused, and not reported as having too fe
   })
 }
 
+test "each report takes a name in a filter just if it's listed for that filter" {
+  with_field(field => {
+    _ = field.analyst.post("/part-types", `{"number":"K-1","name":"Knife"}`)
+    _ = field.analyst.post("/part-types/2/variants", `{"supplier":"Adler","revision":"K"}`)
+    filters: [(Str, [Str])] = [
+      ("supplier", ["Adler", "Brandt"]),
+      ("revision", ["A", "B"]),
+      ("condition", ["dry", "wet"]),
+    ]
+    for report in ["survival?", "comparison?by=supplier&"] {
+      for (filter, listed) in filters {
+        for name in ["Adler", "Brandt", "adler", "A", "B", "b", "K", "dry", "wet", "Wet", "x"] {
+          reply = field.analyst.get("/part-types/1/{report}{filter}={name}")
+          expect reply.status() == if listed.has(name) { 200 } else { 400 }
+          if not listed.has(name) { expect reply.text_at("field") == filter }
+        }
+      }
+    }
+  })
+}
+
 test "the suggested age follows the part type's policy" {
   with_field(field => {
     log_five_parts(field.engineer)
