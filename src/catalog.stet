@@ -117,6 +117,14 @@ fn add_variant(analyst: Analyst, edit tx: Tx, id: Int, new: NewVariant) -> Creat
   Created(added else fail already_listed())
 }
 
+pub fn check_revision(edit tx: Tx, employee: Employee, part_type_id: Int, name: Str) {
+  id = tx.one<Int>("""
+    select id from {access.variants(employee)}
+    where part_type_id = {part_type_id} and revision = {name} limit 1
+    """)
+  _ = error.check_field("revision", id, "isn't a listed revision of this part type")
+}
+
 pub fn check_variant(edit tx: Tx, employee: Employee, id: Int) {
   variant = tx.find<Variant>(access.variants(employee), id)
   _ = error.check_field("variant_id", variant, "isn't a listed variant")

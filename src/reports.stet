@@ -30,6 +30,7 @@ fn load(analyst: Analyst, id: Int, filter: Filter) -> (Policy, Cohorts) {
   policy = db.snapshot(tx => {
     part_type = catalog.find_part_type(edit tx, employee, id)
     if filter.supplier is some(name) { catalog.check_supplier(edit tx, employee, name) }
+    if filter.revision is some(name) { catalog.check_revision(edit tx, employee, id, name) }
     if filter.condition is some(name) { catalog.check_condition(edit tx, employee, name) }
     part_type.policy
   })

@@ -111,7 +111,7 @@ test "groups are compared by supplier, revision or working condition" {
       ("by=revision", "A 4, B 1"),
       ("by=condition", "dry 4, wet 1"),
       ("by=revision&supplier=Adler", "A 3, B 1"),
-      ("by=supplier&revision=C", ""),
+      ("by=supplier&revision=B&condition=wet", ""),
     ] {
       reply = field.analyst.get("/part-types/1/comparison?{query}")
       groups = List.filled_by(reply.int_at("groups.size"), i => {
