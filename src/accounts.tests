@@ -19,6 +19,13 @@ test "only the admin hands out tokens, and a replaced or revoked one stops worki
   })
 }
 
+test "the admin isn't told that their token is revoked while it still works" {
+  with_server(() => {
+    expect admin().delete("/accounts/1/token").status() == 409
+    expect admin().get("/accounts").status() == 200
+  })
+}
+
 test "a customer's account belongs to a customer, and no other does" {
   with_server(() => {
     expect add_customer("Dairy") == 1
