@@ -26,6 +26,34 @@ test "the admin isn't told that their token is revoked while it still works" {
   })
 }
 
+test "an account's token stops working just when an admin is told that it's replaced or revoked" {
+  with_server(() => {
+    // They have the accounts 1 to 5.
+    people = [
+      admin(),
+      add_user("al", "admin"),
+      add_user("ann", "engineer"),
+      add_user("rita", "reliability"),
+      add_user("cy", "customer", add_customer("Dairy")),
+    ]
+
+    (caller, owner) = (each(0..5), each(0..5))
+    path = "/accounts/{owner + 1}/token"
+    reply = if each(true, false) {
+      people[caller].delete(path)
+    } else {
+      people[caller].post(path, "")
+    }
+
+    is_done = reply.status() < 300
+    expect (reply.status() == 403) == (caller > 1)
+    if caller <= 1 and owner > 0 { expect is_done }
+    for index, person in people {
+      expect person.get("/customers").status() == if is_done and index == owner { 401 } else { 200 }
+    }
+  })
+}
+
 test "a customer's account belongs to a customer, and no other does" {
   with_server(() => {
     expect add_customer("Dairy") == 1
