@@ -38,7 +38,7 @@ Each request needs `Authorization: Bearer TOKEN`, apart from `GET /healthz`. The
 | Route | Who | Input |
 |-|-|-|
 | `GET`, `POST /accounts` | admin | `name`, `role`, and a customer's `customer_id` |
-| `POST`, `DELETE /accounts/:id/token` | admin | Replaces or revokes the token |
+| `POST`, `DELETE /accounts/:id/token` | admin | Replaces or revokes the token. Account 1's is `ADMIN_TOKEN`, so it gets 409 |
 | `POST /customers` | admin | `name` |
 | `POST /suppliers`, `/conditions` | reliability | `name` |
 | `POST /part-types` | reliability | `number`, `name` |

@@ -47,6 +47,7 @@ fn add_account(admin: Admin, edit tx: Tx, new: NewAccount) -> Created<Account> {
 
 // The account's last token stops working.
 fn replace_token(admin: Admin, edit tx: Tx, id: Int) -> http.Response {
+  check_token_can_change(id)
   token = auth.new_token()
   tx.must_change(
     "update {access.editable_accounts(admin)} set token_hash = {token.hash} where id = {id}"
@@ -55,5 +56,15 @@ fn replace_token(admin: Admin, edit tx: Tx, id: Int) -> http.Response {
 }
 
 fn revoke_token(admin: Admin, edit tx: Tx, id: Int) {
+  check_token_can_change(id)
   tx.must_change("update {access.editable_accounts(admin)} set token_hash = null where id = {id}")
+}
+
+fn check_token_can_change(id: Int) {
+  if id == access.admin_id {
+    fail error.conflict(
+      "this account's token is ADMIN_TOKEN, so change that and restart the server",
+      code: "token_is_a_setting",
+    )
+  }
 }

@@ -149,5 +149,14 @@ pub Migrations is db.Schema {
         and read_at is not distinct from (select max(at) from entry where machine_id = machine.id)
         """,
     ),
+
+    // A second token would outlive a change of ADMIN_TOKEN.
+    db.step(
+      "first_admin_has_no_stored_token",
+      """
+        update account set token_hash = null where id = 1;
+        alter table account add check (id <> 1 or token_hash is null)
+        """,
+    ),
   ]
 }
