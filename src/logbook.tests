@@ -23,6 +23,14 @@ test "a machine's hours carry on after its meter is replaced" {
   })
 }
 
+test "the hours that a stopped meter missed count, even in a machine's first entry" {
+  with_field(field => {
+    body = scenes.on_day(100, 6000).put("new_reading", 0).put("uncounted_hours", 500).finish()
+    _ = field.engineer.post("/machines/1/meter-replacements", body)
+    expect field.customer.get("/machines/1").int_at("hours") == 6500
+  })
+}
+
 test "a late entry has to fit between its neighbors, and moves the hours after it" {
   with_field(field => {
     ann = field.engineer
