@@ -182,8 +182,7 @@ fn settle(edit tx: Tx, engineer: Engineer, machine_id: Int, since: Moment) {
   unchanged = tx.all<Stored>("select * from {log} where at < {since} order by at desc limit 1")
   stored = unchanged + tx.all<Stored>("select * from {log} where at >= {since} order by at")
 
-  // At a machine's first entry, its hours are what the meter shows.
-  first_hours = unchanged.first()?.machine_hours else stored.first()?.entry.reading else 0
+  first_hours = unchanged.first()?.machine_hours else stored.first()?.entry.starting_hours() else 0
   hours = meter.machine_hours(first_hours, stored.map(each => each.entry)) catch conflict {
     fail refusal(conflict)
   }

@@ -17,6 +17,9 @@ pub fn Entry.plain(at: Moment, reading: Reading) -> Entry {
 
 fn Entry.reading_afterward(self) -> Reading { @new_reading else @reading }
 
+// The machine's hours at this entry, if it's the first in its log.
+pub fn Entry.starting_hours(self) -> Int { @reading }
+
 pub type Fault = runs_backward | outruns_the_clock
 
 // Two neighbors in a log that can't both be right.
@@ -89,6 +92,15 @@ pub proof fn reading_changes_no_age(log: [Entry], longer: [Entry], added: Size, 
         before[to] - before[from] == after.without(added)[to] - after.without(added)[from]
       }
     }
+  }
+}
+
+// Nor does a machine gain or lose hours when its log is given an earlier start, by a plain reading.
+pub proof fn earlier_start_changes_no_hours(longer: [Entry]) {
+  require longer.size >= 2, longer[0].new_reading is none
+  claim if machine_hours(longer[1].starting_hours(), longer[1..]) returns before
+      and machine_hours(longer[0].starting_hours(), longer) returns after {
+    every i, hours in before { hours == after[i + 1] }
   }
 }
 
