@@ -18,6 +18,7 @@
 ## Other rules
 - A running part is observed until its machine's latest reading. Hours since then aren't guessed, so a due list is as old as its `read_at`.
 - A meter shows whole hours, up to 9,999,999. It may not run backward, or gain over 24 hours more than the time between two entries, counting `uncounted_hours`.
+- A machine's hours begin at its first entry's `reading` plus its `uncounted_hours`.
 - Entries may be logged in any order, dated from 1970 until ten minutes from now. Each has to fit between its neighbors.
 - A machine has one entry for each moment, which an installation, a removal and a meter replacement at that moment share. Their readings have to agree, and at a replacement either meter's will do.
 - A part whose successor is already logged has to be logged together with its `removal`. The installation has to fit the log first, and then the removal.

@@ -71,7 +71,7 @@ A table has a row for each age at which a part failed, was removed or was last s
 
 ## How sure it is
 **Proved,** of the calculations, for any log and any parts that they're given, whenever they return:
-- A machine's hours grow by just what each meter counted, plus the hours declared as uncounted. So they never fall, and a new meter doesn't reset them. A part's age is the difference between two of them. Adding or withdrawing a plain reading leaves the hours between the other entries as they were.
+- A machine's hours grow by just what each meter counted, plus the hours declared as uncounted. So they never fall, and a new meter doesn't reset them. A part's age is the difference between two of them. Adding or withdrawing a plain reading leaves the hours between the other entries as they were, and a reading before the first entry changes none of the machine's hours.
 - A part counts as failed only if it was removed for a failure. Running parts and those removed while working count as observed up to their age, and every count in a table or a summary is right.
 - Each part in a batch of rows is filed once, under its own variant and condition. A comparison has each part in exactly one group, the one with its supplier, revision or condition.
 - Each survival is the one before it times the share that didn't fail, to 18 places, and is shown rounded down to six. Only a real failure lowers it.

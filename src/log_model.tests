@@ -43,7 +43,8 @@ fn Machine.ran(self, from: Int, to: Int) -> Int {
 }
 
 pub fn Machine.hours_on(self, day: Int) -> Int {
-  @log[0].visit.reading + @ran(@log[0].visit.day, day)
+  first = @log[0].visit
+  first.reading + first.uncounted_hours + @ran(first.day, day)
 }
 
 pub fn Machine.age_of(self, part: Part) -> Int { @ran(part.from, part.to else Int.max_value()) }

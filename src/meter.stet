@@ -18,7 +18,7 @@ pub fn Entry.plain(at: Moment, reading: Reading) -> Entry {
 fn Entry.reading_afterward(self) -> Reading { @new_reading else @reading }
 
 // The machine's hours at this entry, if it's the first in its log.
-pub fn Entry.starting_hours(self) -> Int { @reading }
+pub fn Entry.starting_hours(self) -> Int { @reading + @uncounted_hours }
 
 pub type Fault = runs_backward | outruns_the_clock
 
