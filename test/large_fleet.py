@@ -2,6 +2,7 @@
 """Runs the built server on a large fleet and a long log, and checks its answers against a plain
 calculation. PARTS sets the fleet's size."""
 import collections
+import concurrent.futures
 import decimal
 import json
 import os
@@ -17,7 +18,7 @@ LONG_LOG = 175_000  # A reading every hour for twenty years.
 TOKEN = "a token for the large fleet"
 
 
-def call(method, path, body=None):
+def call(method, path, body=None, is_shown=True):
     request = urllib.request.Request(
         os.environ["URL"] + path,
         method=method,
@@ -27,7 +28,8 @@ def call(method, path, body=None):
     began = time.monotonic()
     with urllib.request.urlopen(request, timeout=120) as reply:
         text = reply.read()
-    print(f"{time.monotonic() - began:6.2f} s  {method} {path}", flush=True)
+    if is_shown:
+        print(f"{time.monotonic() - began:6.2f} s  {method} {path}", flush=True)
     return json.loads(text, parse_float=decimal.Decimal)
 
 
@@ -127,10 +129,24 @@ def check_reports():
     assert len(call("GET", "/customers/1/due-parts")["parts"]) == due > 0
 
 
+def call_beside_other_work(method, path, body):
+    """Makes a long call, while engineers go on installing parts in other machines."""
+    with concurrent.futures.ThreadPoolExecutor() as pool:
+        long_call = pool.submit(call, method, path, body)
+        for second in range(3600):
+            part = {"at": f"2020-01-01T00:{second // 60:02}:{second % 60:02}Z", "reading": 60000,
+                    "position": f"new {second}", "variant_id": 1}
+            call("POST", f"/machines/{2 + second % 4}/parts", part, is_shown=False)
+            if concurrent.futures.wait([long_call], timeout=0.1).done:
+                break
+        return long_call.result()
+
+
 def check_long_log():
     """A meter replacement at the start of the long log moves every later entry, and its parts."""
     before = read_lives("machine_id = 1 order by part.id")
-    call("POST", "/machines/1/meter-replacements", {"at": "2000-01-01T00:30:00Z", "reading": 7, "new_reading": 0})
+    replacement = {"at": "2000-01-01T00:30:00Z", "reading": 7, "new_reading": 0}
+    call_beside_other_work("POST", "/machines/1/meter-replacements", replacement)
     assert call("GET", "/machines/1")["hours"] == LONG_LOG + 7
     assert read_lives("machine_id = 1 order by part.id") == [(hours + 7, end) for hours, end in before]
 
