@@ -6,6 +6,7 @@ import json { Json }
 import keys
 import sql { Row }
 import server/auth
+import server/db { Tx }
 import server/http { SignedIn }
 import server/row_ids
 import server/tables
@@ -194,6 +195,15 @@ pub fn visible_machines(viewer: Viewer) -> sql.Rows<Machines> {
 
 pub fn editable_machines(_: Engineer) -> sql.Writable<Machines, sql.Everyone> { Machines.rows() }
 
+// One machine, which is this engineer's to change until the transaction ends. Its log and its parts
+// can't be written without this, so what's read after taking it is still true at the commit.
+pub check Turn { pub readonly engineer: Engineer, pub readonly machine_id: Int }
+
+pub fn take_turn(edit tx: Tx, engineer: Engineer, machine_id: Int) -> Turn {
+  locked = tx.one<Int>("select id from {Machines.rows()} where id = {machine_id} for no key update")
+  Turn { engineer, machine_id: error.found(locked) }
+}
+
 // ## Logs
 
 pub type Entries {}
@@ -211,7 +221,9 @@ pub Entries is row_ids.Table {
 pub fn entries(_: Employee) -> sql.Rows<Entries> { Entries.rows().read_only() }
 
 // package.stet keeps this for logbook.stet, where each change is checked.
-pub fn editable_entries(_: Engineer) -> sql.Writable<Entries, sql.Everyone> { Entries.rows() }
+pub fn editable_entries(turn: Turn) -> sql.Writable<Entries, sql.Everyone> {
+  Entries.rows().restrict_to("machine_id = {turn.machine_id}")
+}
 
 // ## Parts
 
@@ -228,7 +240,10 @@ pub Parts is row_ids.Table {
 }
 
 pub fn parts(_: Employee) -> sql.Rows<Parts> { Parts.rows().read_only() }
-pub fn editable_parts(_: Engineer) -> sql.Writable<Parts, sql.Everyone> { Parts.rows() }
+
+pub fn editable_parts(turn: Turn) -> sql.Writable<Parts, sql.Everyone> {
+  Parts.rows().restrict_to("machine_id = {turn.machine_id}")
+}
 
 pub fn visible_running_parts(viewer: Viewer) -> sql.Rows<RunningPart> {
   """

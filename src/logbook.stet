@@ -8,7 +8,7 @@ import server/http { Created }
 import server/row
 import server/row_ids { Id }
 import server/verbs { Verbs }
-import ./access { Employee, Engineer, Entries }
+import ./access { Employee, Engineer, Entries, Turn }
 import ./inputs { Paging }
 import ./machines { Machine }
 import ./meter { Entry, Reading }
@@ -44,7 +44,8 @@ fn list_entries(employee: Employee, edit tx: Tx, id: Int, paging: Paging) -> Pag
 data NewReading is Json { at: Moment, reading: Reading }
 
 fn add_reading(engineer: Engineer, edit tx: Tx, id: Int, new: NewReading) -> Created<Logged> {
-  Created(record(edit tx, engineer, id, Entry.plain(new.at, new.reading)))
+  turn = access.take_turn(edit tx, engineer, id)
+  Created(record(edit tx, turn, Entry.plain(new.at, new.reading)))
 }
 
 data NewMeter is Json {
@@ -61,7 +62,8 @@ fn add_meter_replacement(
   new: NewMeter,
 ) -> Created<Logged> {
   NewMeter { at, reading, new_reading, uncounted_hours } = new
-  Created(record(edit tx, engineer, id, Entry { at, reading, new_reading, uncounted_hours }))
+  turn = access.take_turn(edit tx, engineer, id)
+  Created(record(edit tx, turn, Entry { at, reading, new_reading, uncounted_hours }))
 }
 
 // What's left out stays as it was. A null `new_reading` takes a meter replacement back.
@@ -94,10 +96,10 @@ data Corrections is Json { entries: List<Correction> }
 // The entries are checked together, since a slip that was copied into several can't be mended in
 // one of them alone.
 fn correct(engineer: Engineer, edit tx: Tx, id: Int, corrections: Corrections) -> Machine {
-  _ = machines.lock(edit tx, engineer, id)
+  turn = access.take_turn(edit tx, engineer, id)
   var times = List<Moment>()
   for correction in corrections.entries {
-    one = log_of(engineer, id).where("id = {correction.id}")
+    one = access.editable_entries(turn).where("id = {correction.id}")
     before = error.found(tx.one<Entry>("select * from {one}"))
     after = correction.applied_to(before)
     check_time(after.at)
@@ -105,13 +107,13 @@ fn correct(engineer: Engineer, edit tx: Tx, id: Int, corrections: Corrections) -
     times.push(min(before.at, after.at))
   }
 
-  settle(edit tx, engineer, id, error.check_field("entries", times.min(), "can't be empty"))
+  settle(edit tx, turn, error.check_field("entries", times.min(), "can't be empty"))
   machines.find(engineer.employee.viewer, edit tx, id)
 }
 
 fn withdraw(engineer: Engineer, edit tx: Tx, id: Int, entry_id: Int) {
-  _ = machines.lock(edit tx, engineer, id)
-  log = log_of(engineer, id)
+  turn = access.take_turn(edit tx, engineer, id)
+  log = access.editable_entries(turn)
   at = error.found(tx.find<Stored>(log, entry_id)).entry.at
   part = tx.one<Int>("""
     select id from {access.parts(engineer.employee)}
@@ -122,36 +124,31 @@ fn withdraw(engineer: Engineer, edit tx: Tx, id: Int, entry_id: Int) {
   }
 
   tx.must_change("delete from {log} where id = {entry_id}")
-  settle(edit tx, engineer, id, at)
+  settle(edit tx, turn, at)
 }
 
 // ## Changing a log
 
-fn log_of(engineer: Engineer, machine_id: Int) -> sql.Writable<Entries, sql.Everyone> {
-  access.editable_entries(engineer).where("machine_id = {machine_id}")
-}
-
 // Adds `new` to a machine's log, or to the entry that it has for that moment.
-pub fn record(edit tx: Tx, engineer: Engineer, machine_id: Int, new: Entry) -> Logged {
-  _ = machines.lock(edit tx, engineer, machine_id)
+pub fn record(edit tx: Tx, turn: Turn, new: Entry) -> Logged {
   check_time(new.at)
-  entries = access.editable_entries(engineer)
-  this_moment = entries.where("machine_id = {machine_id} and at = {new.at}")
+  entries = access.editable_entries(turn)
+  this_moment = entries.where("at = {new.at}")
   if tx.one<Entry>("select * from {this_moment}") is some(existing) {
     merged = meter.merge(existing, new)
       else fail error.conflict("the log says something else for {new.at}", code: "log_disagrees")
-    if merged != existing { overwrite(edit tx, engineer, this_moment, merged) }
+    if merged != existing { overwrite(edit tx, turn.engineer, this_moment, merged) }
   } else {
     // `settle` puts machine_hours right.
     tx.execute("""
       insert into {entries}
         (machine_id, at, reading, new_reading, uncounted_hours, machine_hours, logged_by)
-      values ({machine_id}, {new.at}, {new.reading}, {new.new_reading}, {new.uncounted_hours},
-        {new.reading}, {engineer.account_id()})
+      values ({turn.machine_id}, {new.at}, {new.reading}, {new.new_reading}, {new.uncounted_hours},
+        {new.reading}, {turn.engineer.account_id()})
       """)
   }
 
-  settle(edit tx, engineer, machine_id, new.at)
+  settle(edit tx, turn, new.at)
   row.required(tx.one<Logged>("select * from {this_moment}"))
 }
 
@@ -177,8 +174,8 @@ fn overwrite(
 data Stored is Row { id: Int, entry: Entry, machine_hours: Int }
 
 // Checks a log that has changed at or after `since`, and saves the hours that follow from it.
-fn settle(edit tx: Tx, engineer: Engineer, machine_id: Int, since: Moment) {
-  log = log_of(engineer, machine_id)
+fn settle(edit tx: Tx, turn: Turn, since: Moment) {
+  log = access.editable_entries(turn)
   unchanged = tx.all<Stored>("select * from {log} where at < {since} order by at desc limit 1")
   stored = unchanged + tx.all<Stored>("select * from {log} where at >= {since} order by at")
 
@@ -199,8 +196,8 @@ fn settle(edit tx: Tx, engineer: Engineer, machine_id: Int, since: Moment) {
   }
 
   tx.must_change("""
-    update {access.editable_machines(engineer)}
-    set hours = {hours.last()}, read_at = {stored.last()?.entry.at} where id = {machine_id}
+    update {access.editable_machines(turn.engineer)}
+    set hours = {hours.last()}, read_at = {stored.last()?.entry.at} where id = {turn.machine_id}
     """)
 }
 

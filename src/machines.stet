@@ -43,11 +43,6 @@ pub fn find(viewer: Viewer, edit tx: Tx, id: Int) -> Machine {
   error.found(tx.find<Machine>(access.visible_machines(viewer), id))
 }
 
-// Makes the changes to one machine's log and parts take turns.
-pub fn lock(edit tx: Tx, engineer: Engineer, id: Int) -> Machine {
-  error.found(tx.find_for_update<Machine>(access.editable_machines(engineer), id))
-}
-
 data Details is Json, Row { serial: Name, customer_id: Int, condition: Name }
 
 fn add_machine(engineer: Engineer, edit tx: Tx, new: Details) -> Created<Machine> {

@@ -8,7 +8,7 @@ import server/http { Created }
 import server/row
 import server/row_ids { Id }
 import server/verbs { Verbs }
-import ./access { Employee, Engineer, Parts }
+import ./access { Employee, Engineer, Parts, Turn }
 import ./catalog
 import ./inputs { Name, Paging }
 import ./life { Outcome, Reason, Span }
@@ -103,25 +103,38 @@ data Installation is Json {
 }
 
 fn install(engineer: Engineer, edit tx: Tx, id: Int, new: Installation) -> Created<Part> {
-  machine = machines.lock(edit tx, engineer, id)
+  turn = access.take_turn(edit tx, engineer, id)
+  machine = machines.find(engineer.employee.viewer, edit tx, id)
   condition = new.condition else machine.condition
   catalog.check_condition(edit tx, engineer.employee, condition)
   catalog.check_variant(edit tx, engineer.employee, new.variant_id)
 
-  entry = logbook.record(edit tx, engineer, id, Entry.plain(new.at, new.reading))
+  entry = logbook.record(edit tx, turn, Entry.plain(new.at, new.reading))
   part_id = row.required(tx.execute_one<Int>("""
-    insert into {access.editable_parts(engineer)}
+    insert into {access.editable_parts(turn)}
       (machine_id, position, variant_id, condition, installed_at, installed_hours)
     values ({id}, {new.position}, {new.variant_id}, {condition}, {entry.at}, {entry.machine_hours})
     returning id
     """))
 
-  if new.removal is some(removal) { return Created(remove(engineer, edit tx, part_id, removal)) }
+  if new.removal is some(removal) { record_removal(edit tx, turn, part_id, removal) }
   Created(show_part(engineer.employee, edit tx, part_id))
 }
 
+fn take_turn_for_part(edit tx: Tx, engineer: Engineer, id: Int) -> Turn {
+  machine_id =
+    tx.one<Int>("select machine_id from {access.parts(engineer.employee)} where id = {id}")
+  access.take_turn(edit tx, engineer, error.found(machine_id))
+}
+
 fn remove(engineer: Engineer, edit tx: Tx, id: Int, removal: Removal) -> Part {
-  part = error.found(tx.find<Stored>(access.parts(engineer.employee), id))
+  turn = take_turn_for_part(edit tx, engineer, id)
+  record_removal(edit tx, turn, id, removal)
+  show_part(engineer.employee, edit tx, id)
+}
+
+fn record_removal(edit tx: Tx, turn: Turn, id: Int, removal: Removal) {
+  part = error.found(tx.find<Stored>(access.editable_parts(turn), id))
   if part.removed_at is some(at) {
     fail error.conflict("the part was removed at {at}", code: "already_removed")
   }
@@ -130,18 +143,17 @@ fn remove(engineer: Engineer, edit tx: Tx, id: Int, removal: Removal) -> Part {
     fail error.conflict("the part wasn't installed until {part.installed_at}", code: "too_early")
   }
 
-  entry =
-    logbook.record(edit tx, engineer, part.machine_id, Entry.plain(removal.at, removal.reading))
+  entry = logbook.record(edit tx, turn, Entry.plain(removal.at, removal.reading))
   tx.must_change("""
-    update {access.editable_parts(engineer)}
+    update {access.editable_parts(turn)}
     set removed_at = {entry.at}, removed_hours = {entry.machine_hours},
       removal_reason = {removal.reason}
     where id = {id}
     """)
-  show_part(engineer.employee, edit tx, id)
 }
 
 // For a part that was logged wrongly, which can then be logged again. Its readings stay in the log.
 fn withdraw(engineer: Engineer, edit tx: Tx, id: Int) {
-  tx.must_change("delete from {access.editable_parts(engineer)} where id = {id}")
+  turn = take_turn_for_part(edit tx, engineer, id)
+  tx.must_change("delete from {access.editable_parts(turn)} where id = {id}")
 }
