@@ -10,3 +10,6 @@ limits src/main.stet
   only src/logbook may use src/access.editable_entries
   only src/fleet may use src/access.whole_fleet
   nobody may use db.unchecked
+
+  // A serializable write that takes seconds is run again whenever any other machine is written to.
+  nobody may use db.all_serializable, db.serializable
