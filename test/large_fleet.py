@@ -159,12 +159,46 @@ def check_long_log():
     assert call("PATCH", "/machines/1/log", {"entries": corrections})["hours"] == LONG_LOG + 8
 
 
+def rows_read_to_move_hours(parts, positions):
+    """Gives a new machine so many past parts, and counts what the database reads, in all of its
+    tables, to move every one of them as a late meter replacement does."""
+    machine = call("POST", "/machines", {"serial": f"{parts} in {positions}", "customer_id": 1, "condition": "dry"})["id"]
+    at = lambda n: f"timestamptz '2000-01-01Z' + ({n}) * interval '1 hour'"
+    sql(f"""
+      begin;
+      insert into entry (machine_id, at, reading, uncounted_hours, machine_hours, logged_by)
+        select {machine}, {at("n")}, n, 0, n, 1 from generate_series(0, {parts}) n;
+      update machine set hours = {parts}, read_at = {at(parts)} where id = {machine};
+      insert into part (machine_id, position, variant_id, condition, installed_at, installed_hours,
+                        removed_at, removed_hours, removal_reason)
+        select {machine}, 'P' || n % {positions}, 1, 'dry', {at("n - 1")}, n - 1, {at("n")}, n, 'precaution'
+        from generate_series(1, {parts}) n;
+      commit;
+    """)
+    return int(sql(f"""
+      begin;
+      update entry set machine_hours = machine_hours + 7 where machine_id = {machine};
+      update machine set hours = hours + 7 where id = {machine};
+      set constraints all immediate;
+      select sum(seq_tup_read + coalesce(idx_tup_fetch, 0)) from pg_stat_xact_user_tables;
+      rollback;
+    """))
+
+
+def check_long_history():
+    """Twice the parts take about twice the work, and not four times, however they're spread."""
+    for positions in [1, 10, 1000]:
+        small, large = (rows_read_to_move_hours(parts, positions) for parts in [500, 1000])
+        assert 0 < large < 2.5 * small, (positions, small, large)
+
+
 server = subprocess.Popen([os.environ["PROGRAM"]], env={**os.environ, "ADMIN_TOKEN": TOKEN})
 try:
     wait_for_server()
     fill_database()
     check_reports()
     check_long_log()
+    check_long_history()
 finally:
     server.terminate()
     server.wait()
