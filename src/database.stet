@@ -158,5 +158,25 @@ pub Migrations is db.Schema {
         alter table account add check (id <> 1 or token_hash is null)
         """,
     ),
+
+    // A late meter replacement changes the hours of every later part, which can't cause an overlap.
+    db_rules.drop("position_stays_free"),
+    db_rules.on_update(
+      "new_place_is_free",
+      "part",
+      """
+        (old.machine_id, old.position, old.installed_at, old.removed_at)
+            is not distinct from (new.machine_id, new.position, new.installed_at, new.removed_at)
+          or not exists (
+            select 1 from part this, part other
+            where this.id = new.id
+              and other.machine_id = new.machine_id
+              and lower(other.position) = lower(new.position)
+              and other.id <> this.id
+              and other.installed_at < coalesce(this.removed_at, 'infinity')
+              and this.installed_at < coalesce(other.removed_at, 'infinity'))
+        """,
+      position_taken,
+    ),
   ]
 }

@@ -71,6 +71,8 @@ test "the database refuses to count a part twice, or to remove one by halves or 
   with_field(field => {
     _ = add_past_part(field.engineer, from: (0, 0), to: (10, 100))
     _ = install_part(field.engineer, day: 10, reading: 100)
+    _ = install_part(field.engineer, day: 20, reading: 150, position: "belt")
+    _ = install_part(field.engineer, day: 10, reading: 100, machine: add_machine("M-2"))
     cases: [(Sql, Str)] = [
       (
         """
@@ -79,10 +81,19 @@ test "the database refuses to count a part twice, or to remove one by halves or 
           """,
         "another part",
       ),
-      ("update part set installed_at = '2020-01-01Z', installed_hours = 0", "another part"),
+      (
+        "update part set installed_at = '2020-01-01Z', installed_hours = 0 where id = 2",
+        "another part",
+      ),
+      (
+        "update part set removed_at = '2020-01-21Z', removed_hours = 150 where id = 1",
+        "another part",
+      ),
+      ("update part set position = 'jaw' where id = 3", "another part"),
+      ("update part set machine_id = 1 where id = 4", "another part"),
       (
         "update part set removed_at = null, removed_hours = null, removal_reason = null",
-        "another part",
+        "removal_reason_is_final",
       ),
       (
         """
