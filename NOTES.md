@@ -30,4 +30,4 @@
 - `min_at_risk` is at least 2, and `target_survival` is from 0.0001 to 0.9999.
 - A part is due once its hours reach the suggested age for its supplier, revision and condition. If that group has none, the age for the same supplier and revision in all conditions is used, unless its own group is known to last that long, or to miss the target when new. Other suppliers and revisions are never used.
 - Suggested ages rest on every customer's parts. A customer is shown the age, but no table and no supplier.
-- Names have 1 to 100 characters, with no space at either end. Two suppliers, conditions, part numbers, serials, positions in a machine or revisions from a supplier can't differ only in case. A supplier, condition or revision has to be given as it's listed.
+- Names have 1 to 100 characters, with no space at either end. Two suppliers, conditions, part numbers, serials, positions in a machine or revisions from a supplier can't differ only in case, in how an accent is encoded, or by a no-break space, a soft hyphen or a space with no width. A supplier, condition or revision has to be given as it's listed.

@@ -3,12 +3,12 @@
 An HTTP service on Postgres that estimates how many operating hours machine parts last, counting those that are still running. Service engineers log installations, hour-meter readings, failures and precautionary replacements. Reliability staff get Kaplan-Meier tables, comparisons and suggested replacement ages, and customers see which of their own parts are due. NOTES.md has the rules, and the questions that the spec left open.
 
 ## Running it
-It needs Postgres 14 or later. `stet build` writes the program to tmp/main, and `stet release` writes one for production to out/.
+It needs Postgres 14 or later, with a UTF-8 database whose `LC_CTYPE` isn't plain `C`, where Ü and ü wouldn't be one letter. `stet build` writes the program to tmp/main, and `stet release` writes one for production to out/.
 
     export ADMIN_TOKEN=$(openssl rand -hex 16)
     kit/bin/with-database tmp/main &
 
-That serves http://127.0.0.1:8080 on a development database. In production, set `DATABASE_URL` and run the program itself, which creates its tables. `HOST` and `PORT` say where it listens, and `HOSTS` lists the names that it answers to.
+That serves http://127.0.0.1:8080 on a development database. In production, set `DATABASE_URL` and run the program itself, which creates its tables. `HOST` and `PORT` say where it listens, and `HOSTS` lists the names that it answers to. An upgrade won't start while two suppliers, conditions, part numbers, revisions or serials are the same name by the rule in NOTES.md. Its error names the table, where they have to be merged by hand.
 
 ## An example
 The admin may do everything, so this uses one token. A sealing jaw goes in when the meter shows 5,000, the meter is replaced at 6,000, and the jaw fails when the new one shows 300.

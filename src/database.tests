@@ -3,6 +3,7 @@ import keys
 import sql
 import server/scenarios
 import server/test_db
+import ./main
 import ./scenes { add_machine, add_past_part, install_part, log_reading, with_field }
 
 with scenarios
@@ -108,5 +109,18 @@ test "the database refuses to count a part twice, or to remove one by halves or 
     for (statement, reason) in cases {
       expect (refusal_of(statement) else "saved").contains(reason)
     }
+  })
+}
+
+test "an upgrade keeps the names as they were typed, and ends the first admin's second token" {
+  earlier = Migrations.steps[..14]  // up to machine_shows_latest_entry
+  inserts: [Sql] = [
+    "insert into supplier (name) values (U&'Mu\\0308ller')",
+    "update account set token_hash = 'second'",
+  ]
+  test_db.run(main.main, earlier, inserts: inserts, scene: () => {
+    expect scenes.admin().get("/suppliers").text_at("items.0.name") == "Mu\u{308}ller"
+    expect scenes.admin().post("/suppliers", `{"name":"Müller"}`).status() == 409
+    expect test_db.rows("select id from account where token_hash is not null").is_empty()
   })
 }
