@@ -18,7 +18,7 @@ LONG_LOG = 175_000  # A reading every hour for twenty years.
 TOKEN = "a token for the large fleet"
 
 
-def call(method, path, body=None, is_shown=True):
+def fetch(method, path, body=None, is_shown=True):
     request = urllib.request.Request(
         os.environ["URL"] + path,
         method=method,
@@ -30,7 +30,11 @@ def call(method, path, body=None, is_shown=True):
         text = reply.read()
     if is_shown:
         print(f"{time.monotonic() - began:6.2f} s  {method} {path}", flush=True)
-    return json.loads(text, parse_float=decimal.Decimal)
+    return text
+
+
+def call(method, path, body=None):
+    return json.loads(fetch(method, path, body), parse_float=decimal.Decimal)
 
 
 def sql(statements):
@@ -129,6 +133,15 @@ def check_reports():
     assert len(call("GET", "/customers/1/due-parts")["parts"]) == due > 0
 
 
+def check_longest_due_list():
+    """Eight people ask for every running part at once."""
+    running = int(sql("select count(*) from part where removed_at is null"))
+    path = "/customers/1/due-parts?within_hours=999999"
+    with concurrent.futures.ThreadPoolExecutor(8) as pool:
+        listed = pool.map(lambda _: fetch("GET", path).count(b'"hours_left"'), range(8))
+    assert list(listed) == [running] * 8
+
+
 def call_beside_other_work(method, path, body):
     """Makes a long call, while engineers go on installing parts in other machines."""
     with concurrent.futures.ThreadPoolExecutor() as pool:
@@ -136,7 +149,7 @@ def call_beside_other_work(method, path, body):
         for second in range(3600):
             part = {"at": f"2020-01-01T00:{second // 60:02}:{second % 60:02}Z", "reading": 60000,
                     "position": f"new {second}", "variant_id": 1}
-            call("POST", f"/machines/{2 + second % 4}/parts", part, is_shown=False)
+            fetch("POST", f"/machines/{2 + second % 4}/parts", part, is_shown=False)
             if concurrent.futures.wait([long_call], timeout=0.1).done:
                 break
         return long_call.result()
@@ -197,6 +210,7 @@ try:
     wait_for_server()
     fill_database()
     check_reports()
+    check_longest_due_list()
     check_long_log()
     check_long_history()
 finally:
