@@ -29,8 +29,12 @@ fn add_routes(edit router: http.Router<Text>) {
   accounts.add_routes(edit router)
   catalog.add_routes(edit router)
   machines.add_routes(edit router)
-  reports.add_routes(edit router)
-  due.add_routes(edit router)
+
+  // Reading the rows of a long list, or writing it out, can pass the usual 250 ms in one stretch.
+  router.with(http.Options { cpu: 2s }, group => {
+    reports.add_routes(edit group)
+    due.add_routes(edit group)
+  })
 
   // An entry that's logged years late has all of the later ones checked, and perhaps moved.
   router.with(http.Options { time_limit: 2m, cpu: 2s }, group => {
