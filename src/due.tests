@@ -1,5 +1,5 @@
 import keys
-import server/scenarios { Reply }
+import server/scenarios { Reply, set_peer }
 import ./scenes {
   Field, add_customer, add_machine, add_past_part, add_user, install_part, log_reading, remove_part,
   replace_meter, with_field,
@@ -132,5 +132,15 @@ test "a customer sees only their own due parts, and employees see anyone's" {
     expect field.customer.get("/customers/2/due-parts").status() == 404
     expect field.customer.get("/customers/1/due-parts").int_at("running") == 0
     expect field.engineer.get("/customers/1/due-parts").int_at("running") == 0
+  })
+}
+
+test "an outage isn't taken for a bad token, or for a list with nothing due" {
+  with_field(field => {
+    path = "/customers/1/due-parts"
+    set_peer("sql", :down)
+    expect field.customer.get(path).status() == 503 and scenes.admin().get(path).status() == 503
+    set_peer("sql", :ok)
+    expect scenarios.becomes_true(1m, () => field.customer.get(path).status() == 200)
   })
 }
