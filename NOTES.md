@@ -5,7 +5,14 @@
 - **Which age is suggested?** The first at which less than 90% survive, also set for each part type. The spec gives no costs, so it isn't a cost optimum, and it doesn't ask whether the parts wear out or fail at random.
 - **What if survival hasn't fallen that far when too few parts remain?** No age is suggested. Suggesting the last observed age would have good parts replaced just because they're new to the fleet.
 - **Are used parts ever fitted?** We assume not. Each installation is a new part, of age 0.
-- **May a due date rest on other working conditions?** We allow it while a part's own condition has too little to go on, and the due list's `basis` says so. Rule 4 then holds for that wider group.
+- **May a due date rest on other working conditions?** We allow it while a part's own condition has too little to go on, and the due list's `basis` says so. Rule 4 then holds for that wider group. So if 8 wet parts all failed at 100 hours and 200 dry ones lasted 5,000, the next wet part is given 5,000. The alternative is to give it no age, and then it's never listed as due.
+- **Should parts that are dead on arrival stop a group's suggestion?** They do, once they take its survival below the target at age 0. None of that group's parts is then listed as due. The alternative is to leave them out of the table.
+- **Where do a stopped meter's hours belong?** All `uncounted_hours` go between the replacement and the entry before it, and have to fit there. So a part that failed while the meter stood still gets none of them, and its successor gets them all, or the replacement is refused. An engineer can put some earlier, by logging a replacement there whose `new_reading` equals its `reading`. The alternative is to spread them by the calendar, which is a guess.
+- **Which condition does a part that's logged late get?** The machine's condition today, unless `condition` is given, since earlier ones aren't kept. That includes a part that's withdrawn and logged again. The alternative is to date each change of condition.
+- **Is Adler's revision A the same as Brandt's?** A comparison by revision puts them in one group, unless it's filtered by supplier. That's right if revisions are the maker's own, and misleading if each supplier numbers theirs.
+- **Can two parts go in and out of a position at the same moment?** We allow it, since two spares can be dead on one visit. So such a part is counted twice if it's sent twice without an `Idempotency-Key`, in spite of rule 6. The alternative is to refuse the second until it's given another time.
+- **Should positions come from a list?** They're free text, so "left jaw" and "jaw left" can each hold a part, and both are counted.
+- **Should the meter's 24 hours of leeway add up?** Each pair of neighboring entries gets its own, so 50 entries within a minute can age a part by 1,200 hours. One allowance for any two entries would stop that, but each write would have to read the whole log.
 
 ## Rules that must always hold
 1. A part that was removed while it still worked counts as observed until then, and never as a failure.
@@ -17,7 +24,7 @@
 
 ## Other rules
 - A running part is observed until its machine's latest reading. Hours since then aren't guessed, so a due list is as old as its `read_at`.
-- A meter shows whole hours, up to 9,999,999. It may not run backward, or gain over 24 hours more than the time between two entries, counting `uncounted_hours`.
+- A meter shows whole hours, up to 9,999,999. It may not run backward, or gain over 24 hours more than the time between two neighboring entries, counting `uncounted_hours`.
 - A machine's hours begin at its first entry's `reading` plus its `uncounted_hours`.
 - Entries may be logged in any order, dated from 1970 until ten minutes from now. Each has to fit between its neighbors.
 - A machine has one entry for each moment, which an installation, a removal and a meter replacement at that moment share. Their readings have to agree, and at a replacement either meter's will do.
@@ -30,4 +37,4 @@
 - `min_at_risk` is at least 2, and `target_survival` is from 0.0001 to 0.9999.
 - A part is due once its hours reach the suggested age for its supplier, revision and condition. If that group has none, the age for the same supplier and revision in all conditions is used, unless its own group is known to last that long, or to miss the target when new. Other suppliers and revisions are never used.
 - Suggested ages rest on every customer's parts. A customer is shown the age, but no table and no supplier.
-- Names have 1 to 100 characters, with no space at either end. Two suppliers, conditions, part numbers, serials, positions in a machine or revisions from a supplier can't differ only in case, in how an accent is encoded, or by a no-break space, a soft hyphen or a space with no width. A supplier, condition or revision has to be given as it's listed.
+- Names have 1 to 100 characters, with no space at either end. Two suppliers, conditions, part numbers, serials, positions in a machine or revisions from a supplier can't differ only in case, in how an accent is encoded, or by a no-break space, a soft hyphen or a space with no width. A supplier, condition or revision has to be given as it's listed, in a report's filter too. A query parameter that's unknown or empty is ignored, so `suplier=Adler` filters nothing.

@@ -8,7 +8,7 @@ It needs Postgres 14 or later, with a UTF-8 database whose `LC_CTYPE` isn't plai
     export ADMIN_TOKEN=$(openssl rand -hex 16)
     kit/bin/with-database tmp/main &
 
-That serves http://127.0.0.1:8080 on a development database. In production, set `DATABASE_URL` and run the program itself, which creates its tables. `HOST` and `PORT` say where it listens, and `HOSTS` lists the names that it answers to. An upgrade won't start while two suppliers, conditions, part numbers, revisions or serials are the same name by the rule in NOTES.md. Its error names the table, where they have to be merged by hand.
+That serves http://127.0.0.1:8080 on a development database. In production, set `DATABASE_URL` and run the program itself, which creates its tables. `HOST` and `PORT` say where it listens, and `HOSTS` lists the names that it answers to. An upgrade won't start while two suppliers, conditions, part numbers, revisions or serials are the same name by the rule in NOTES.md. Its error names the table, where they have to be merged by hand. If two stored parts now share a position, one has to be withdrawn before the other can be removed.
 
 ## An example
 The admin may do everything, so this uses one token. A sealing jaw goes in when the meter shows 5,000, the meter is replaced at 6,000, and the jaw fails when the new one shows 300.
@@ -85,13 +85,14 @@ The proofs start at the rows that a query returned, and end at the record that's
 - A position holds one part at a time, a removal doesn't come before its installation, and a removal's reason never changes.
 - A part's hours at its installation and its removal are those saved in its machine's log. A machine's hours, which give a running part its age, are those of its latest entry.
 
-The database doesn't check that an entry's saved hours follow from the readings before it. The server works those out on each change.
+The database doesn't check that an entry's saved hours follow from the readings before it. The server works those out on each change. If another program saves hours that fall, so that a part's age is negative, each report and due list that reads that part fails with 500.
 
 **Only tested:**
 - Saving the hours. Drawn runs of late entries, meter replacements, corrections, withdrawals, installations and removals are compared with a plain model, one request at a time and three at once (src/drawn_runs.tests).
 - That the queries return the right parts, each once and with its own part type's policy, and that the replies are written correctly.
-- Who may see and do what. Every route but the two for tokens is tried in each role, and those two have tests of their own. A customer gets the same replies with and without another customer's machine and parts, as long as the suggested age stays the same, and whichever supplier their part is from. That age rests on every customer's parts, and a gap in the ids shows that other rows exist.
+- Who may see and do what. Every route but the two for tokens is tried in each role, and those two have a test of their own in each role. A customer gets the same replies with and without another customer's machine and parts, as long as the suggested age stays the same, and whichever supplier their part is from. That age rests on every customer's parts, and a gap in the ids shows that other rows exist.
+- That names which look the same are one name (src/names.tests).
 - The intervals and the log-rank test, against a published trial.
-- The built server on a large fleet, against a separate calculation (test/large_fleet.py).
+- The built server on a large fleet, against a separate calculation (test/large_fleet.py, which slow/million_parts.sh runs at ten times the size).
 
-Tables are worked out on each request. On four cores, with a million parts of one type, a table took under a second and a due list under 2 s. A meter replacement logged behind 175,000 later readings took 12 s.
+Tables are worked out on each request. On four cores, with a million parts of one type, a table took under a second and a due list 2 to 3 s. A due list isn't paged, and the longest that was tried had 366,000 parts. A meter replacement logged behind 175,000 later readings took 8 to 12 s, in which only that machine's other writes have to wait.
