@@ -82,6 +82,74 @@ test "parts that fail when new in their own condition aren't promised another co
   })
 }
 
+// Runs a scene in which 200 dry parts of variant 1 have failed at 5,000 hours. Customer 1's only
+// running part is a wet one, which has run for `hours`.
+fn with_wet_part(hours: Int, scene: fn(Field)) {
+  with_field(field => {
+    for n in 0..200 {
+      _ = add_past_part(field.engineer, (0, 0), (500, 5000), position: "{n}")
+    }
+
+    wet = add_machine("M-2", condition: "wet")
+    _ = install_part(field.engineer, day: 0, reading: 0, machine: wet)
+    _ = log_reading(field.engineer, day: 500, reading: hours, machine: wet)
+    scene(field)
+  })
+}
+
+// Logs wet parts of variant 1 that came out of another customer's machine at these ages.
+fn log_wet_parts(field: Field, failed: [Int], removed_working: [Int] = []) {
+  machine = add_machine("M-3", add_customer("Bakery"), "wet")
+  for (reason, ages) in [("failure", failed), ("precaution", removed_working)] {
+    for n, age in ages {
+      to = (age / 10, age)
+      reply = add_past_part(field.engineer, (0, 0), to, reason, "{reason} {n}", 1, machine)
+      expect reply.status() == 201
+    }
+  }
+}
+
+const far_ahead: Str = "/customers/1/due-parts?within_hours=10000"
+const without_an_age: Str = `{"parts":[],"running":1,"without_suggestion":1}`
+
+test "a part isn't promised hours that the few parts in its own condition contradict" {
+  with_wet_part(each(50, 4999), field => {
+    log_wet_parts(field, failed: List.filled(8, 100))
+    expect field.customer.get(far_ahead).body == without_an_age
+    expect field.customer.get("/customers/1/due-parts").body == without_an_age
+  })
+}
+
+test "a part that has reached a contradicted age is still due" {
+  with_wet_part(5000, field => {
+    log_wet_parts(field, failed: List.filled(8, 100))
+    reply = field.customer.get(far_ahead)
+    expect listed(reply) == "jaw 0 true" and reply.int_at("parts.0.replace_at_hours") == 5000
+    expect reply.text_at("parts.0.basis") == "all_conditions"
+    expect reply.int_at("without_suggestion") == 0
+  })
+}
+
+test "it takes two younger failures and a missed target to contradict a borrowed age" {
+  cases: List<(List<Int>, List<Int>, Bool)> = [
+    ([100], List.filled(7, 100), false),
+    ([100, 100], List.filled(6, 100), true),
+    ([100, 5000], [], false),
+    ([100, 100], List.filled(18, 200), false),  // Exactly the target survives.
+    ([100, 100, 300], List.filled(17, 200), true),
+  ]
+  (failed, removed_working, is_contradicted) = each(cases)
+  with_wet_part(50, field => {
+    log_wet_parts(field, failed, removed_working)
+    reply = field.customer.get(far_ahead)
+    if is_contradicted {
+      expect reply.body == without_an_age
+    } else {
+      expect listed(reply) == "jaw 4950 false" and reply.int_at("parts.0.replace_at_hours") == 5000
+    }
+  })
+}
+
 test "each part on one list takes its age from its own variant, under its own type's policy" {
   with_field(field => {
     (ann, rita, path) = (field.engineer, field.analyst, "/customers/1/due-parts")
