@@ -91,6 +91,15 @@ pub spec fn are_known_to_fail_before(lives: [Life], hours: Int, policy: Policy) 
   }
 }
 
+// However few these parts are, two of them failed younger, and so did their table miss the target.
+pub spec fn contradict(lives: [Life], hours: Int, policy: Policy) -> Bool {
+  lives.size <= Size.max_items()
+    and lives.count(part => part.outcome is :failed and part.hours < hours) >= 2
+    and any step in survival.estimate(lives) {
+      step.tally.hours < hours and step.survival < policy.target()
+    }
+}
+
 pub spec fn Advice.warns_before(self, hours: Int) -> Bool {
   self is :fails_when_new or self is :replace_at(age) and age < hours
 }

@@ -90,6 +90,10 @@ spec fn Group.fails_before(self, hours: Int, cohorts: Cohorts) -> Bool {
   advice.are_known_to_fail_before(@lives(cohorts), hours, @policy)
 }
 
+spec fn Group.contradicts(self, hours: Int, cohorts: Cohorts) -> Bool {
+  advice.contradict(@lives(cohorts), hours, @policy)
+}
+
 fn Group.advice(self, cohorts: Cohorts) -> Advice {
   claim result == advice.assess(@lives(cohorts), @policy).advice
   claim if result is :replace_at(hours) { @supports(hours, cohorts) }
@@ -209,6 +213,14 @@ fn due_list(running: [RunningPart], cohorts: Cohorts, within_hours: Size) -> Due
     any part in running {
       part.id == row.id
         and not group_of(part, :same_condition).fails_before(row.replace_at_hours, cohorts)
+    }
+  }
+
+  // Nor is a part promised hours up to an age that its like contradict, however few they are.
+  claim every row in result.parts {
+    row.hours_left <= 0 or any part in running {
+      part.id == row.id
+        and not group_of(part, :same_condition).contradicts(row.replace_at_hours, cohorts)
     }
   }
 
