@@ -5,7 +5,6 @@
 - **Which age is suggested?** The first at which less than 90% survive, also set for each part type. The spec gives no costs, so it isn't a cost optimum, and it doesn't ask whether the parts wear out or fail at random.
 - **What if survival hasn't fallen that far when too few parts remain?** No age is suggested. Suggesting the last observed age would have good parts replaced just because they're new to the fleet.
 - **Are used parts ever fitted?** We assume not. Each installation is a new part, of age 0.
-- **May a due date rest on other working conditions?** We allow it while a part's own condition has too little to go on, and the due list's `basis` says so. Rule 4 then holds for that wider group. So if 8 wet parts all failed at 100 hours and 200 dry ones lasted 5,000, the next wet part is given 5,000. The alternative is to give it no age, and then it's never listed as due.
 - **Should parts that are dead on arrival stop a group's suggestion?** They do, once they take its survival below the target at age 0. None of that group's parts is then listed as due. The alternative is to leave them out of the table.
 - **Where do a stopped meter's hours belong?** All `uncounted_hours` go between the replacement and the entry before it, and have to fit there. So a part that failed while the meter stood still gets none of them, and its successor gets them all, or the replacement is refused. An engineer can put some earlier, by logging a replacement there whose `new_reading` equals its `reading`. The alternative is to spread them by the calendar, which is a guess.
 - **Which condition does a part that's logged late get?** The machine's condition today, unless `condition` is given, since earlier ones aren't kept. That includes a part that's withdrawn and logged again. The alternative is to date each change of condition.
@@ -21,6 +20,8 @@
 4. No replacement age is suggested beyond the point where too few parts remain under observation.
 5. A customer sees only their own machines and parts.
 6. No part is counted twice: a position holds one part at a time, and a part is removed once.
+7. No part is promised hours up to an age that the parts in its own condition contradict.
+8. A part that has reached its suggested age, borrowed or not, is on its owner's due list.
 
 ## Other rules
 - A running part is observed until its machine's latest reading. Hours since then aren't guessed, so a due list is as old as its `read_at`.
@@ -35,6 +36,7 @@
 - A part that's removed working, or last seen running, at the very age of a failure is still at risk at that age.
 - A survival of exactly the target meets it. Survival is shown rounded down to six places.
 - `min_at_risk` is at least 2, and `target_survival` is from 0.0001 to 0.9999.
-- A part is due once its hours reach the suggested age for its supplier, revision and condition. If that group has none, the age for the same supplier and revision in all conditions is used, unless its own group is known to last that long, or to miss the target when new. Other suppliers and revisions are never used.
+- A part is due once its hours reach the suggested age for its supplier, revision and condition. If that group has none, the age for the same supplier and revision in all conditions is borrowed, unless its own group is known to last that long, or to miss the target when new. The due list's `basis` says which, and rule 4 holds for that group. Other suppliers and revisions are never used.
+- The parts of the same supplier, revision and condition, however few, contradict a borrowed age if at least two of them failed younger, and their table is below the target at some younger age. A part that's younger than a contradicted age isn't listed, whatever `within_hours` is, and counts under `without_suggestion`. Once it reaches that age, it's listed as due. The reports' suggestions aren't affected.
 - Suggested ages rest on every customer's parts. A customer is shown the age, but no table and no supplier.
 - Names have 1 to 100 characters, with no space at either end. Two suppliers, conditions, part numbers, serials, positions in a machine or revisions from a supplier can't differ only in case, in how an accent is encoded, or by a no-break space, a soft hyphen or a space with no width. A supplier, condition or revision has to be given as it's listed, in a report's filter too. A query parameter that's unknown or empty is ignored, so `suplier=Adler` filters nothing.

@@ -69,6 +69,8 @@ A table has a row for each age at which a part failed, was removed or was last s
 | `fails_when_new` | The target is missed at age 0, where replacing wouldn't help |
 | `too_few_parts` | The group has fewer than `min_at_risk` parts |
 
+If a part's own condition has no suggested age, the due list may borrow the one for the same supplier and revision in all conditions. It promises no hours up to a borrowed age if two parts in the part's own condition failed younger, and their table fell below the target before it. So a borrowed age can still be too late where a condition has had one failure or none.
+
 ## How sure it is
 **Proved,** of the calculations, for any log and any parts that they're given, whenever they return:
 - A machine's hours grow by just what each meter counted, plus the hours declared as uncounted. So they never fall, and a new meter doesn't reset them. A part's age is the difference between two of them. Adding or withdrawing a plain reading leaves the hours between the other entries as they were, and a reading before the first entry changes none of the machine's hours.
@@ -78,6 +80,7 @@ A table has a row for each age at which a part failed, was removed or was last s
 - The suggested age is the first with less than the target surviving, and it's given whenever it's above 0 and enough parts have reached it. No age is suggested that fewer than `min_at_risk` parts of the group have reached.
 - The verdict is `too_few_parts` just when the group has fewer than `min_at_risk` parts, and `fails_when_new` just when it has enough and misses the target at age 0. `lasts_beyond_hours` is the last age with enough parts.
 - On a due list, each age is the one suggested for that part's own variant, in its own condition or in all of them as `basis` says, under the policy that was read with the part. At least `min_at_risk` of those parts have reached that age, and one failed at it. No age is later than one at which the table for the part's own condition has enough parts and is below the target. Each part that's due is listed once, the most overdue first, and the list's counts are right.
+- No part is listed with hours left up to an age that the parts in its own condition contradict, by the rule in NOTES.md. Only a borrowed age is withheld for that, and only until the part reaches it. A part that has reached its suggested age is listed as due.
 
 The proofs start at the rows that a query returned, and end at the record that's sent. They don't see SQL, JSON, the verdicts' names, or the handlers that pass one to the other.
 
@@ -90,7 +93,7 @@ The database doesn't check that an entry's saved hours follow from the readings 
 **Only tested:**
 - Saving the hours. Drawn runs of late entries, meter replacements, corrections, withdrawals, installations and removals are compared with a plain model, one request at a time and three at once (src/drawn_runs.tests).
 - That the queries return the right parts, each once and with its own part type's policy, and that the replies are written correctly.
-- Who may see and do what. Every route but the two for tokens is tried in each role, and those two have a test of their own in each role. A customer gets the same replies with and without another customer's machine and parts, as long as the suggested age stays the same, and whichever supplier their part is from. That age rests on every customer's parts, and a gap in the ids shows that other rows exist.
+- Who may see and do what. Every route but the two for tokens is tried in each role, and those two have a test of their own in each role. A customer gets the same replies with and without another customer's machine and parts, as long as the suggested age, and whether it's contradicted, stay the same, and whichever supplier their part is from. Both rest on every customer's parts, and a gap in the ids shows that other rows exist.
 - That names which look the same are one name (src/names.tests).
 - The intervals and the log-rank test, against a published trial.
 - The built server on a large fleet, against a separate calculation (test/large_fleet.py, which slow/million_parts.sh runs at ten times the size).

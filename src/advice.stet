@@ -141,6 +141,24 @@ pub fn assess(lives: [Life], policy: Policy) -> Assessment {
 
 // ## The age for one running part
 
+// These parts contradict just the ages that are later than the result. `steps` is their table.
+pub fn contradiction_age(lives: [Life], steps: [Step], policy: Policy) -> Size? {
+  proved require steps == survival.estimate(lives)
+  claim every hours: Int {
+    contradict(lives, hours, policy) == (result is some(age) and age < hours)
+  }
+
+  first_miss = try steps.first_where(step => step.survival < policy.target())
+  var failures = lives.filter(part => part.outcome is :failed)
+  failures.sort_by_int(part => part.hours)
+  second_failure = try failures.get(1)
+  prove every hours: Int {
+    (failures.count(part => part.hours < hours) >= 2) == (second_failure.hours < hours)
+  }
+
+  max(first_miss.tally.hours, second_failure.hours)
+}
+
 // Which parts of the same variant an age was worked out from.
 pub type Basis = same_condition | all_conditions
 pub Basis is Json

@@ -52,3 +52,17 @@ test "a part takes its own condition's age, or else one that its condition doesn
   expect limit(each(:lasts_beyond(500), :fails_when_new), wider) is none
   expect limit(:too_few_parts, :lasts_beyond(500)) is none
 }
+
+fn contradiction_for(failed: [Size], running: [Size]) -> Size? {
+  lives = lives_of(:failed, failed) + lives_of(:running, running)
+  contradiction_age(lives, survival.estimate(lives), usual)
+}
+
+test "parts contradict the ages after both their second failure and their first missed target" {
+  expect contradiction_for([700, 100, 300], []) == 300
+  expect contradiction_for([700, 100, 300], List.filled(17, 900)) == 700
+  expect contradiction_for([0, 0], [50]) == 0
+  expect contradiction_for([100, 300], List.filled(18, 900)) is none
+  expect contradiction_for([100], [50, 900]) is none
+  expect contradiction_for([], []) is none
+}

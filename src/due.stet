@@ -94,18 +94,29 @@ spec fn Group.contradicts(self, hours: Int, cohorts: Cohorts) -> Bool {
   advice.contradict(@lives(cohorts), hours, @policy)
 }
 
-fn Group.advice(self, cohorts: Cohorts) -> Advice {
-  claim result == advice.assess(@lives(cohorts), @policy).advice
-  claim if result is :replace_at(hours) { @supports(hours, cohorts) }
+// What one group's parts say about replacement ages.
+data Finding { advice: Advice, contradicts_after: Size? }
+
+fn Finding.contradicts(self, hours: Int) -> Bool { @contradicts_after is some(age) and age < hours }
+
+fn Group.finding(self, cohorts: Cohorts) -> Finding {
+  claim result.advice == advice.assess(@lives(cohorts), @policy).advice
+  claim if result.advice is :replace_at(hours) { @supports(hours, cohorts) }
   claim every hours: Int {
-    if @fails_before(hours, cohorts) { result.warns_before(hours) }
+    if @fails_before(hours, cohorts) { result.advice.warns_before(hours) }
   }
+
+  claim every hours: Int { result.contradicts(hours) == @contradicts(hours, cohorts) }
 
   lives = fleet.pool(cohorts, cohort => {
     cohort.variant_id == @variant_id and (@condition is none or @condition == cohort.condition)
   })
 
-  advice.assess(lives, @policy).advice
+  assessment = advice.assess(lives, @policy)
+  Finding {
+    advice: assessment.advice,
+    contradicts_after: advice.contradiction_age(lives, assessment.steps, @policy),
+  }
 }
 
 spec fn group_of(part: RunningPart, basis: Basis) -> Group {
@@ -113,11 +124,20 @@ spec fn group_of(part: RunningPart, basis: Basis) -> Group {
   Group { variant_id: part.variant_id, condition, policy: part.policy }
 }
 
-spec fn limit_for(part: RunningPart, cohorts: Cohorts) -> Limit? {
+spec fn suggested_for(part: RunningPart, cohorts: Cohorts) -> Limit? {
   advice.limit(
-    group_of(part, :same_condition).advice(cohorts),
-    group_of(part, :all_conditions).advice(cohorts),
+    group_of(part, :same_condition).finding(cohorts).advice,
+    group_of(part, :all_conditions).finding(cohorts).advice,
   )
+}
+
+// A borrowed age that the part's own condition contradicts is withheld until the part reaches it.
+spec fn limit_for(part: RunningPart, cohorts: Cohorts) -> Limit? {
+  limit = try suggested_for(part, cohorts)
+  is_withheld = limit.basis is :all_conditions
+    and part.age() < limit.hours
+    and group_of(part, :same_condition).contradicts(limit.hours, cohorts)
+  if is_withheld { none } else { some(limit) }
 }
 
 // Returns each part's replacement age, if it has one. A group is assessed only once.
@@ -134,16 +154,22 @@ fn limits_of(running: [RunningPart], cohorts: Cohorts) -> List<Limit?> {
     }
   }
 
-  var known = Map<Group, Advice>(), limits = List<Limit?>()
+  var known = Map<Group, Finding>(), limits = List<Limit?>()
   for done, part in running {
-    invariant every group, found in known { found == group.advice(cohorts) }
+    invariant every group, found in known { found == group.finding(cohorts) }
     invariant every group, found in known {
-      if found is :replace_at(hours) { group.supports(hours, cohorts) }
+      if found.advice is :replace_at(hours) { group.supports(hours, cohorts) }
     }
 
     invariant every group, found in known {
       every hours: Int {
-        if group.fails_before(hours, cohorts) { found.warns_before(hours) }
+        if group.fails_before(hours, cohorts) { found.advice.warns_before(hours) }
+      }
+    }
+
+    invariant every group, found in known {
+      every hours: Int {
+        found.contradicts(hours) == group.contradicts(hours, cohorts)
       }
     }
 
@@ -164,14 +190,25 @@ fn limits_of(running: [RunningPart], cohorts: Cohorts) -> List<Limit?> {
     own = Group { variant_id: part.variant_id, condition: part.condition, policy: part.policy }
     wider = Group { variant_id: part.variant_id, condition: none, policy: part.policy }
     limits.push(
-      advice.limit(
-        known.get_or_insert_by(own, () => own.advice(cohorts)),
-        known.get_or_insert_by(wider, () => wider.advice(cohorts)),
+      part.limit(
+        known.get_or_insert_by(own, () => own.finding(cohorts)),
+        known.get_or_insert_by(wider, () => wider.finding(cohorts)),
       )
     )
   }
 
   limits
+}
+
+fn RunningPart.limit(self, own: Finding, wider: Finding) -> Limit? {
+  limit = try advice.limit(own.advice, wider.advice)
+  is_borrowed = limit.basis is :all_conditions
+  if is_borrowed and @hours() < limit.hours and own.contradicts(limit.hours) { return none }
+  limit
+}
+
+fn RunningPart.hours(self) -> Size {
+  @span.life(@machine_hours else panic("an installation is a reading")).hours
 }
 
 // ## The list
@@ -224,6 +261,13 @@ fn due_list(running: [RunningPart], cohorts: Cohorts, within_hours: Size) -> Due
     }
   }
 
+  // A part that has reached its suggested age is listed as due, whatever speaks against that age.
+  claim every part in running {
+    if suggested_for(part, cohorts) is some(limit) and part.age() >= limit.hours {
+      any row in result.parts { row.id == part.id and row.is_due }
+    }
+  }
+
   // Each part that's due is listed once, and no other is.
   claim every id: Int {
     result.parts.count(row => row.id == id)
@@ -253,7 +297,7 @@ fn due_list(running: [RunningPart], cohorts: Cohorts, within_hours: Size) -> Due
 }
 
 fn due_part(part: RunningPart, limit: Limit) -> DuePart {
-  hours = part.span.life(part.machine_hours else panic("an installation is a reading")).hours
+  hours = part.hours()
   DuePart {
     id: part.id,
     machine_id: part.machine_id,
