@@ -83,6 +83,31 @@ test "a retry doesn't count a failure twice, even if a reply is lost" {
   })
 }
 
+test "a part that's dead on arrival is counted once, even if it's sent again without a key" {
+  with_field(field => {
+    ann = field.engineer
+    expect add_past_part(ann, from: (0, 0), to: (0, 0)).status() == 201
+    again = add_past_part(ann, from: (0, 0), to: (0, 0))
+    expect again.status() == 409 and again.contains("another time")
+    expect field.analyst.get("/part-types/1/survival").int_at("summary.parts") == 1
+    expect add_past_part(ann, from: (0, 0), to: (0, 0), position: "belt").status() == 201
+  })
+}
+
+test "a part may go in after one that's dead on arrival, but not come out at that moment too" {
+  with_field(field => {
+    ann = field.engineer
+    _ = add_past_part(ann, from: (0, 0), to: (0, 0))
+    expect install_part(ann, day: 0, reading: 0).status() == 201
+    refused = remove_part(ann, part: 2, day: 0, reading: 0)
+    expect refused.status() == 409 and refused.contains("another time")
+    expect ann.get("/parts/2").text_at("outcome") == "running"
+
+    a_minute_later = `{"at":"2020-01-01T00:01:00Z","reading":0,"reason":"failure"}`
+    expect ann.post("/parts/2/removal", a_minute_later).status() == 200
+  })
+}
+
 test "a part keeps the working condition that it was installed in" {
   with_field(field => {
     ann = field.engineer
