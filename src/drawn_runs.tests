@@ -5,7 +5,7 @@ import keys
 import random { Rng }
 import tasks
 import server/scenarios { Reply, TestClient }
-import ./log_model { Machine, Removal, Request, Visit }
+import ./log_model { Machine, Part, Removal, Request, Visit }
 import ./scenes { Field, on_day, start_of_day, with_field }
 
 with scenarios
@@ -54,12 +54,23 @@ fn draw_correction(edit rng: Rng, machine: Machine) -> (Int, Visit) {
   (entry.id, visit)
 }
 
+// A part that's already logged is sent again, with or without its removal.
+fn draw_repeat(edit rng: Rng, machine: Machine, part: Part) -> Request {
+  visit = draw_visit(edit rng, machine, part.from)
+  if part.to is some(day) and rng.below(4) != 0 {
+    reading = draw_visit(edit rng, machine, day).reading
+    return :install(visit, part.position, Removal { day, reading, reason: "failure" })
+  }
+
+  :install(visit, part.position, none)
+}
+
 fn draw_request(edit rng: Rng, machine: Machine) -> Request {
   day = rng.below(days)
   visit = draw_visit(edit rng, machine, day)
   part = rng.choice(machine.parts)
   entry = rng.choice(machine.log)
-  match rng.below(16) {
+  match rng.below(18) {
     0..=1 => :log(draw_replacement(edit rng, visit))
     2..=4 => {
       removal = if rng.below(2) == 0 { some(draw_removal(edit rng, machine, day)) } else { none }
@@ -71,6 +82,7 @@ fn draw_request(edit rng: Rng, machine: Machine) -> Request {
     11..=13 if entry is not none => {
       :correct(List.filled_by(1 + rng.below(2), _ => draw_correction(edit rng, machine)))
     }
+    14..=15 if part is some(one) => draw_repeat(edit rng, machine, one)
     else => :log(visit)
   }
 }

@@ -148,9 +148,9 @@ fn Machine.are_parts_possible(self) -> Bool {
   for i, a in @parts {
     if a.is_out_by(a.from - 1) { return false }
     for b in @parts[..i] {
-      if a.position == b.position and not a.is_out_by(b.from) and not b.is_out_by(a.from) {
-        return false
-      }
+      do_overlap = not a.is_out_by(b.from) and not b.is_out_by(a.from)
+      share_one_moment = a.from == b.from and a.to == a.from and b.to == b.from
+      if a.position == b.position and (do_overlap or share_one_moment) { return false }
     }
   }
 

@@ -63,3 +63,11 @@ test "nor can a corrected time put one there" {
     expect field.engineer.patch("/machines/1/log", overlap).status() == 409
   })
 }
+
+test "nor does another spelling let a second part in and out at one moment" {
+  with_field(field => {
+    expect_once(spelling => {
+      add_past_part(field.engineer, from: (0, 0), to: (0, 0), position: spelling).status()
+    })
+  })
+}

@@ -108,6 +108,20 @@ test "a part may go in after one that's dead on arrival, but not come out at tha
   })
 }
 
+test "a part that's logged with its removal is counted once, however often and however it's sent" {
+  (days, reason) = (each(0, 1), each("failure", "precaution", "other"))
+  has_successor = each(false, true)
+  with_field(field => {
+    ann = field.engineer
+    if has_successor { _ = install_part(ann, day: days, reading: 0, variant: 3) }
+    at_once = tasks.map_index(3, _ => add_past_part(ann, (0, 0), (days, 0), reason).status())
+    expect at_once.sorted() == [201, 409, 409]
+    expect add_past_part(ann, (0, 0), (days, 0), reason).status() == 409
+    expect add_past_part(ann, (0, 0), (days, 0), "failure", variant: 2).status() == 409
+    expect field.analyst.get("/part-types/1/survival?supplier=Adler").int_at("summary.parts") == 1
+  })
+}
+
 test "a part keeps the working condition that it was installed in" {
   with_field(field => {
     ann = field.engineer
