@@ -9,7 +9,6 @@
 - **Where do a stopped meter's hours belong?** All `uncounted_hours` go between the replacement and the entry before it, and have to fit there. So a part that failed while the meter stood still gets none of them, and its successor gets them all, or the replacement is refused. An engineer can put some earlier, by logging a replacement there whose `new_reading` equals its `reading`. The alternative is to spread them by the calendar, which is a guess.
 - **Which condition does a part that's logged late get?** The machine's condition today, unless `condition` is given, since earlier ones aren't kept. That includes a part that's withdrawn and logged again. The alternative is to date each change of condition.
 - **Is Adler's revision A the same as Brandt's?** A comparison by revision puts them in one group, unless it's filtered by supplier. That's right if revisions are the maker's own, and misleading if each supplier numbers theirs.
-- **Can two parts go in and out of a position at the same moment?** We allow it, since two spares can be dead on one visit. So such a part is counted twice if it's sent twice without an `Idempotency-Key`, in spite of rule 6. The alternative is to refuse the second until it's given another time.
 - **Should positions come from a list?** They're free text, so "left jaw" and "jaw left" can each hold a part, and both are counted.
 - **Should the meter's 24 hours of leeway add up?** Each pair of neighboring entries gets its own, so 50 entries within a minute can age a part by 1,200 hours. One allowance for any two entries would stop that, but each write would have to read the whole log.
 
@@ -19,7 +18,7 @@
 3. Replacing an hour meter never resets a part's age, and no reading makes a part younger.
 4. No replacement age is suggested beyond the point where too few parts remain under observation.
 5. A customer sees only their own machines and parts.
-6. No part is counted twice: a position holds one part at a time, and a part is removed once.
+6. No part is counted twice: a position holds one part at a time, and a part is removed once. A part that's logged together with its removal is counted once, however often it's sent.
 7. No part is promised hours up to an age that the parts in its own condition contradict.
 8. A part that has reached its suggested age, borrowed or not, is on its owner's due list.
 
@@ -30,6 +29,7 @@
 - Entries may be logged in any order, dated from 1970 until ten minutes from now. Each has to fit between its neighbors.
 - A machine has one entry for each moment, which an installation, a removal and a meter replacement at that moment share. Their readings have to agree, and at a replacement either meter's will do.
 - A part whose successor is already logged has to be logged together with its `removal`. The installation has to fit the log first, and then the removal.
+- At any one moment, at most one part may go both into and out of a position, whatever its variant or reason. A second gets 409, even if its removal is sent on its own, and has to be given another time. A part that goes in at that moment and stays is accepted. Such pairs from before this rule stay counted, and follow corrections to the log.
 - A wrong time or reading is corrected in the log, and the parts follow. For anything else that's wrong, such as a removal's reason, withdraw the part and log it again. Withdrawing deletes it, and leaves its readings in the log.
 - A request's corrections are made in their order, and none may move an entry to a moment that has one then. Their readings are checked together at the end.
 - A part keeps the working condition that it was installed in, even if its machine's changes. It goes with its machine to a new owner.

@@ -86,12 +86,13 @@ The proofs start at the rows that a query returned, and end at the record that's
 
 **Checked by the database at each commit,** whichever program writes:
 - A position holds one part at a time, a removal doesn't come before its installation, and a removal's reason never changes.
+- No second part goes into and out of a position at one moment. That's checked when a part is added, removed or put in another position, and not when only its times change, which in this server can't make a new pair.
 - A part's hours at its installation and its removal are those saved in its machine's log. A machine's hours, which give a running part its age, are those of its latest entry.
 
 The database doesn't check that an entry's saved hours follow from the readings before it. The server works those out on each change. If another program saves hours that fall, so that a part's age is negative, each report and due list that reads that part fails with 500.
 
 **Only tested:**
-- Saving the hours. Drawn runs of late entries, meter replacements, corrections, withdrawals, installations and removals are compared with a plain model, one request at a time and three at once (src/drawn_runs.tests).
+- Saving the hours. Drawn runs of late entries, meter replacements, corrections, withdrawals, installations, repeats and removals are compared with a plain model, one request at a time and three at once (src/drawn_runs.tests).
 - That the queries return the right parts, each once and with its own part type's policy, and that the replies are written correctly.
 - Who may see and do what. Every route but the two for tokens is tried in each role, and those two have a test of their own in each role. A customer gets the same replies with and without another customer's machine and parts, as long as the suggested age, and whether it's contradicted, stay the same, and whichever supplier their part is from. Both rest on every customer's parts, and a gap in the ids shows that other rows exist.
 - That names which look the same are one name (src/names.tests).

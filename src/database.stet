@@ -20,6 +20,9 @@ const has_position_to_itself: Literal = """
 
 const position_taken: Literal = "another part is in that position at that time"
 
+const moment_taken: Literal =
+  "a part already went in and out there at that moment. If this is a second, give it another time"
+
 // At startup the server runs any of these that it hasn't run before. To change a table, add a step
 // at the end, and never edit one that has run.
 pub Migrations is db.Schema {
@@ -237,5 +240,46 @@ pub Migrations is db.Schema {
     db_rules.drop("position_is_free"),
     db_rules.drop("position_stays_free"),
     db.step("drop_part_by_position", "drop index concurrently if exists part_by_position"),
+
+    // A part that goes in and out at one moment doesn't overlap a copy of itself.
+    db_rules.on_insert(
+      "first_moment_is_free",
+      "part",
+      """
+        not exists (
+          select 1 from part this, part other
+          where this.id = new.id
+            and this.removed_at = this.installed_at
+            and other.machine_id = new.machine_id
+            and lower(normalize(translate(other.position, U&'\\00A0\\202F\\00AD\\200B\\2060\\FEFF', '  ')))
+              = lower(normalize(translate(new.position, U&'\\00A0\\202F\\00AD\\200B\\2060\\FEFF', '  ')))
+            and other.id <> this.id
+            and other.installed_at = this.installed_at
+            and other.removed_at = this.installed_at)
+        """,
+      moment_taken,
+    ),
+
+    // A pair from before this rule still follows its entry's corrections. Those can't make a new
+    // pair, since an entry can't be moved onto another.
+    db_rules.on_update(
+      "new_moment_is_free",
+      "part",
+      """
+        (old.machine_id, old.position, old.removal_reason)
+          is not distinct from (new.machine_id, new.position, new.removal_reason)
+        or not exists (
+          select 1 from part this, part other
+          where this.id = new.id
+            and this.removed_at = this.installed_at
+            and other.machine_id = new.machine_id
+            and lower(normalize(translate(other.position, U&'\\00A0\\202F\\00AD\\200B\\2060\\FEFF', '  ')))
+              = lower(normalize(translate(new.position, U&'\\00A0\\202F\\00AD\\200B\\2060\\FEFF', '  ')))
+            and other.id <> this.id
+            and other.installed_at = this.installed_at
+            and other.removed_at = this.installed_at)
+        """,
+      moment_taken,
+    ),
   ]
 }

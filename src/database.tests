@@ -124,3 +124,57 @@ test "an upgrade keeps the names as they were typed, and ends the first admin's 
     expect test_db.rows("select id from account where token_hash is not null").is_empty()
   })
 }
+
+test "the database refuses a second part that goes into and out of a position at one moment" {
+  with_field(field => {
+    _ = add_past_part(field.engineer, from: (0, 0), to: (0, 0))
+    _ = add_past_part(field.engineer, from: (0, 0), to: (0, 0), position: "belt")
+    _ = add_past_part(field.engineer, from: (0, 0), to: (0, 0), machine: add_machine("M-2"))
+    statements: [Sql] = [
+      """
+        insert into part (machine_id, position, variant_id, condition, installed_at, installed_hours,
+          removed_at, removed_hours, removal_reason)
+        values (1, 'JAW', 2, 'wet', '2020-01-01Z', 0, '2020-01-01Z', 0, 'other')
+        """,
+      "update part set position = 'jaw' where id = 2",
+      "update part set machine_id = 1 where id = 3",
+    ]
+    for statement in statements {
+      expect (refusal_of(statement) else "saved").contains("another time")
+    }
+  })
+}
+
+test "an upgrade keeps two parts that share one moment, and their log can still be mended" {
+  earlier = Migrations.steps[..27]  // up to drop_part_by_position
+  inserts: [Sql] = [
+    """
+      insert into customer (name) values ('Dairy');
+      insert into condition (name) values ('dry');
+      insert into supplier (name) values ('Adler');
+      insert into part_type (number, name) values ('SJ-40', 'Sealing jaw');
+      insert into variant (part_type_id, supplier, revision) values (1, 'Adler', 'A');
+      with added as (insert into machine (serial, customer_id, condition, hours, read_at)
+        values ('M-1', 1, 'dry', 50, '2020-01-11Z'))
+      insert into entry (machine_id, at, reading, uncounted_hours, machine_hours, logged_by)
+        values (1, '2020-01-11Z', 50, 0, 50, 1);
+      insert into part (machine_id, position, variant_id, condition, installed_at, installed_hours,
+          removed_at, removed_hours, removal_reason)
+        select 1, 'jaw', 1, 'dry', '2020-01-11Z', 50, '2020-01-11Z', 50, 'failure'
+        from generate_series(1, 2)
+      """,
+  ]
+  test_db.run(main.main, earlier, inserts: inserts, scene: () => {
+    admin = scenes.admin()
+    expect add_past_part(admin, from: (10, 50), to: (10, 50)).status() == 409
+    expect install_part(admin, day: 10, reading: 50).status() == 201
+    expect scenes.replace_meter(admin, day: 0, reading: 30, new_reading: 0).status() == 201
+    a_day_later = `{"entries":[{"id":1,"at":"2020-01-12T00:00:00Z"}]}`
+    expect admin.patch("/machines/1/log", a_day_later).int_at("hours") == 80
+    expect admin.get("/part-types/1/survival").int_at("rows.0.failed") == 2
+
+    // Whichever of the two is withdrawn, the other still keeps a repeat out.
+    expect admin.delete("/parts/{each(1, 2)}").status() == 204
+    expect add_past_part(admin, from: (11, 50), to: (11, 50)).status() == 409
+  })
+}
