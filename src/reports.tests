@@ -1,5 +1,5 @@
 import keys
-import server/scenarios { TestClient }
+import server/scenarios { Reply, TestClient }
 import ./scenes { add_machine, add_past_part, install_part, log_reading, replace_meter, with_field }
 
 with scenarios
@@ -128,6 +128,37 @@ test "groups are compared by supplier, revision or working condition" {
 
     expect field.analyst.get("/part-types/1/comparison?by=color").status() == 400
     expect field.customer.get("/part-types/1/comparison?by=supplier").status() == 403
+  })
+}
+
+// Shows each group's supplier, name, parts, suggested age and expected failures.
+fn revision_groups(reply: Reply) -> List<Text> {
+  List.filled_by(reply.int_at("groups.size"), i => {
+    names = ["supplier", "name", "summary.parts", "summary.suggestion.replace_at_hours"]
+    shown = names.map(name => reply.text_at("groups.{i}.{name}"))
+    expected = reply.json_at("groups.{i}.versus_others.expected_failures").to_float() else never
+    "{shown.join(" ")} {expected.to_fixed(2)}"
+  })
+}
+
+test "two suppliers' revisions of the same name are compared as two groups" {
+  with_field(field => {
+    for variant in reverse 1..=3 {
+      for n in 0..10 {
+        to = (variant * 100, variant * 1000)
+        _ = add_past_part(field.engineer, (0, 0), to, position: "{variant} {n}", variant: variant)
+      }
+    }
+
+    path = "/part-types/1/comparison?by=revision"
+    expect field.analyst.get(path).int_at("groups.size") == 3
+    expect revision_groups(field.analyst.get(path))
+      == ["Adler A 10 1000 3.33", "Adler B 10 2000 8.33", "Brandt A 10 3000 18.33"]
+    expect revision_groups(field.analyst.get("{path}&revision=A"))
+      == ["Adler A 10 1000 5.00", "Brandt A 10 3000 15.00"]
+    for other in ["supplier", "condition"] {
+      expect not field.analyst.get("/part-types/1/comparison?by={other}").body.contains("supplier")
+    }
   })
 }
 
