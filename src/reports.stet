@@ -211,6 +211,17 @@ fn compare_groups(cohorts: Cohorts, by: Factor, policy: Policy) -> Comparison {
     group.summary.suggestion == suggestion(advice.assess(lives, policy).advice)
   }
 
+  // Each supplier numbers its own revisions, so no group of those has two suppliers' parts.
+  claim every a, _ in cohorts {
+    every b, _ in cohorts {
+      every group in result.groups {
+        if by is :revision and is_in_group(a, by, group.name) and is_in_group(b, by, group.name) {
+          a.supplier == b.supplier
+        }
+      }
+    }
+  }
+
   // No part is lost between the groups, or counted in two.
   claim result.groups.sum(group => group.summary.parts) == cohorts.values().sum(lives => lives.size)
 
