@@ -8,7 +8,6 @@
 - **Should parts that are dead on arrival stop a group's suggestion?** They do, once they take its survival below the target at age 0. None of that group's parts is then listed as due. The alternative is to leave them out of the table.
 - **Where do a stopped meter's hours belong?** All `uncounted_hours` go between the replacement and the entry before it, and have to fit there. So a part that failed while the meter stood still gets none of them, and its successor gets them all, or the replacement is refused. An engineer can put some earlier, by logging a replacement there whose `new_reading` equals its `reading`. The alternative is to spread them by the calendar, which is a guess.
 - **Which condition does a part that's logged late get?** The machine's condition today, unless `condition` is given, since earlier ones aren't kept. That includes a part that's withdrawn and logged again. The alternative is to date each change of condition.
-- **Is Adler's revision A the same as Brandt's?** A comparison by revision puts them in one group, unless it's filtered by supplier. That's right if revisions are the maker's own, and misleading if each supplier numbers theirs.
 - **Should positions come from a list?** They're free text, so "left jaw" and "jaw left" can each hold a part, and both are counted.
 - **Should the meter's 24 hours of leeway add up?** Each pair of neighboring entries gets its own, so 50 entries within a minute can age a part by 1,200 hours. One allowance for any two entries would stop that, but each write would have to read the whole log.
 
@@ -38,5 +37,6 @@
 - `min_at_risk` is at least 2, and `target_survival` is from 0.0001 to 0.9999.
 - A part is due once its hours reach the suggested age for its supplier, revision and condition. If that group has none, the age for the same supplier and revision in all conditions is borrowed, unless its own group is known to last that long, or to miss the target when new. The due list's `basis` says which, and rule 4 holds for that group. Other suppliers and revisions are never used.
 - The parts of the same supplier, revision and condition, however few, contradict a borrowed age if at least two of them failed younger, and their table is below the target at some younger age. A part that's younger than a contradicted age isn't listed, whatever `within_hours` is, and counts under `without_suggestion`. Once it reaches that age, it's listed as due. The reports' suggestions aren't affected.
+- Each supplier numbers its own revisions. A comparison by revision has a group for each supplier and revision that has parts, ordered by supplier and then by revision. A `revision` filter without a `supplier` still takes that revision from every supplier.
 - Suggested ages rest on every customer's parts. A customer is shown the age, but no table and no supplier.
 - Names have 1 to 100 characters, with no space at either end. Two suppliers, conditions, part numbers, serials, positions in a machine or revisions from a supplier can't differ only in case, in how an accent is encoded, or by a no-break space, a soft hyphen or a space with no width. A supplier, condition or revision has to be given as it's listed, in a report's filter too. A query parameter that's unknown or empty is ignored, so `suplier=Adler` filters nothing.

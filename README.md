@@ -60,7 +60,7 @@ Each request needs `Authorization: Bearer TOKEN`, apart from `GET /healthz`. The
 
 A list of `items` comes 100 at a time, and its `next` is the `after` for the next page. A write that's repeated with the same `Idempotency-Key` header is done once, except that asking for a token always makes a new one.
 
-A table has a row for each age at which a part failed, was removed or was last seen running, with the survival and its 95% interval. A comparison has each group's failures beside those expected if all parts were alike, and the log-rank `p_value` of that group against the rest. Each group's suggestion has one of these verdicts:
+A table has a row for each age at which a part failed, was removed or was last seen running, with the survival and its 95% interval. A comparison has each group's failures beside those expected if all parts were alike, and the log-rank `p_value` of that group against the rest. By revision, each supplier's revisions are groups of their own, which have a `supplier` beside their `name`. Each group's suggestion has one of these verdicts:
 
 | `verdict` | Meaning |
 |-|-|
@@ -75,7 +75,7 @@ If a part's own condition has no suggested age, the due list may borrow the one 
 **Proved,** of the calculations, for any log and any parts that they're given, whenever they return:
 - A machine's hours grow by just what each meter counted, plus the hours declared as uncounted. So they never fall, and a new meter doesn't reset them. A part's age is the difference between two of them. Adding or withdrawing a plain reading leaves the hours between the other entries as they were, and a reading before the first entry changes none of the machine's hours.
 - A part counts as failed only if it was removed for a failure. Running parts and those removed while working count as observed up to their age, and every count in a table or a summary is right.
-- Each part in a batch of rows is filed once, under its own variant and condition. A comparison has each part in exactly one group, the one with its supplier, revision or condition.
+- Each part in a batch of rows is filed once, under its own variant and condition. A comparison has each part in exactly one group, the one with its supplier, its supplier and revision, or its condition.
 - Each survival is the one before it times the share that didn't fail, to 18 places, and is shown rounded down to six. Only a real failure lowers it.
 - The suggested age is the first with less than the target surviving, and it's given whenever it's above 0 and enough parts have reached it. No age is suggested that fewer than `min_at_risk` parts of the group have reached.
 - The verdict is `too_few_parts` just when the group has fewer than `min_at_risk` parts, and `fails_when_new` just when it has enough and misses the target at age 0. `lasts_beyond_hours` is the last age with enough parts.

@@ -1,4 +1,5 @@
 // Survival tables and suggested replacement ages, for reliability staff.
+import format
 import json { Json }
 import sql
 import server/db
@@ -171,97 +172,99 @@ fn show_survival(
 
 type Factor = supplier | revision | condition
 
-fn group_name(cohort: Cohort, by: Factor) -> Text {
+// What sets a group apart. Each supplier numbers its own revisions, so a revision has both.
+data Label { name: Text, supplier: Text? = none }
+
+fn label_of(cohort: Cohort, by: Factor) -> Label {
   match by {
-    :supplier => cohort.supplier
-    :revision => cohort.revision
-    :condition => cohort.condition
+    :supplier => Label { name: cohort.supplier }
+    :revision => Label { name: cohort.revision, supplier: cohort.supplier }
+    :condition => Label { name: cohort.condition }
   }
 }
 
 data Grouping is http.Query { by: Factor }
-data Group is Json { name: Text, summary: Summary, versus_others: LogRank }
+data Group is Json { label: format.Flat<Label>, summary: Summary, versus_others: LogRank }
 data Comparison is Json { policy: Policy, groups: List<Group> }
 
-spec fn is_in_group(cohort: Cohort, by: Factor, name: Text) -> Bool {
-  (by is :supplier and name == cohort.supplier)
-    or (by is :revision and name == cohort.revision)
-    or (by is :condition and name == cohort.condition)
+spec fn is_in_group(cohort: Cohort, by: Factor, label: Label) -> Bool {
+  (by is :supplier and label.name == cohort.supplier and label.supplier is none)
+    or (by is :revision and label.name == cohort.revision and label.supplier == cohort.supplier)
+    or (by is :condition and label.name == cohort.condition and label.supplier is none)
 }
 
-fn group_names(cohorts: Cohorts, by: Factor) -> List<Text> {
-  claim every cohort, _ in cohorts { result.count(name => is_in_group(cohort, by, name)) == 1 }
+fn group_labels(cohorts: Cohorts, by: Factor) -> List<Label> {
+  claim every cohort, _ in cohorts { result.count(label => is_in_group(cohort, by, label)) == 1 }
 
-  Set.of(cohorts.map((cohort, _) => group_name(cohort, by))).keys().sorted()
+  labels = Set.of(cohorts.map((cohort, _) => label_of(cohort, by))).keys()
+  prove every cohort, _ in cohorts { labels.count_of(label_of(cohort, by)) == 1 }
+  prove every cohort, _ in cohorts { labels.count(label => is_in_group(cohort, by, label)) == 1 }
+  labels.sorted_by(label => (label.supplier else "", label.name))
 }
 
 fn compare_groups(cohorts: Cohorts, by: Factor, policy: Policy) -> Comparison {
   claim result.policy == policy
   claim every cohort, _ in cohorts {
-    result.groups.count(group => is_in_group(cohort, by, group.name)) == 1
+    result.groups.count(group => is_in_group(cohort, by, group.label.value)) == 1
   }
 
   claim every group in result.groups {
-    lives = lives_where(cohorts, cohort => is_in_group(cohort, by, group.name))
+    lives = lives_where(cohorts, cohort => is_in_group(cohort, by, group.label.value))
     group.summary.counts(lives) and group.summary.suggestion.is_supported(lives, policy)
   }
 
   claim every group in result.groups {
-    lives = fleet.pool(cohorts, cohort => group_name(cohort, by) == group.name)
+    lives = fleet.pool(cohorts, cohort => label_of(cohort, by) == group.label.value)
     group.summary.suggestion == suggestion(advice.assess(lives, policy).advice)
   }
 
   // Each supplier numbers its own revisions, so no group of those has two suppliers' parts.
-  claim every a, _ in cohorts {
-    every b, _ in cohorts {
-      every group in result.groups {
-        if by is :revision and is_in_group(a, by, group.name) and is_in_group(b, by, group.name) {
-          a.supplier == b.supplier
-        }
-      }
-    }
+  claim every group in result.groups {
+    Label { name, supplier } = group.label.value
+    lives = lives_where(cohorts, cohort => supplier == cohort.supplier and name == cohort.revision)
+    if by is :revision { group.summary.counts(lives) }
   }
 
   // No part is lost between the groups, or counted in two.
   claim result.groups.sum(group => group.summary.parts) == cohorts.values().sum(lives => lives.size)
 
   pooled = survival.estimate(fleet.pool(cohorts, _ => true))
-  names = group_names(cohorts, by)
-  groups = names.map(name => {
-    lives = fleet.pool(cohorts, cohort => group_name(cohort, by) == name)
+  labels = group_labels(cohorts, by)
+  groups = labels.map(label => {
+    lives = fleet.pool(cohorts, cohort => label_of(cohort, by) == label)
     assessment = advice.assess(lives, policy)
     versus_others = statistics.log_rank(assessment.steps, pooled)
-    Group { name, summary: summarize(lives, assessment), versus_others }
+    Group { label: format.Flat(label), summary: summarize(lives, assessment), versus_others }
   })
 
-  prove groups.map(group => group.name) == names
-  prove every i, name in names {
-    groups[i].summary.parts == group_size(cohorts.entry_list(), by, name)
+  prove groups.map(group => group.label.value) == labels
+  prove every i, label in labels {
+    groups[i].summary.parts == group_size(cohorts.entry_list(), by, label)
   }
 
   prove groups.map(group => group.summary.parts)
-    == names.map(name => group_size(cohorts.entry_list(), by, name))
-  proof group_sizes_add_up(cohorts.entry_list(), by, names)
+    == labels.map(label => group_size(cohorts.entry_list(), by, label))
+  proof group_sizes_add_up(cohorts.entry_list(), by, labels)
   prove groups.sum(group => group.summary.parts)
-    == names.sum(name => group_size(cohorts.entry_list(), by, name))
+    == labels.sum(label => group_size(cohorts.entry_list(), by, label))
   Comparison { policy, groups }
 }
 
-spec fn group_size(cohorts: [MapEntry<Cohort, List<Life>>], by: Factor, name: Text) -> Int {
-  cohorts.filter(each => is_in_group(each.key, by, name)).flat_map(each => each.value).size
+spec fn group_size(cohorts: [MapEntry<Cohort, List<Life>>], by: Factor, label: Label) -> Int {
+  cohorts.filter(each => is_in_group(each.key, by, label)).flat_map(each => each.value).size
 }
 
-proof fn group_sizes_add_up(cohorts: [MapEntry<Cohort, List<Life>>], by: Factor, names: [Text]) {
-  require every each in cohorts { names.count(name => is_in_group(each.key, by, name)) == 1 }
-  claim names.sum(name => group_size(cohorts, by, name)) == cohorts.sum(each => each.value.size)
+proof fn group_sizes_add_up(cohorts: [MapEntry<Cohort, List<Life>>], by: Factor, labels: [Label]) {
+  require every each in cohorts { labels.count(label => is_in_group(each.key, by, label)) == 1 }
+  claim labels.sum(label => group_size(cohorts, by, label)) == cohorts.sum(each => each.value.size)
 
   last = cohorts.last() else return
   earlier = cohorts[..cohorts.size - 1]
-  group_sizes_add_up(earlier, by, names)
+  group_sizes_add_up(earlier, by, labels)
 
-  prove names.sum(name => group_size(cohorts, by, name))
-    == names.sum(name => group_size(earlier, by, name))
-      + names.sum(name => if is_in_group(last.key, by, name) { last.value.size } else { 0 })
+  prove labels.sum(label => group_size(cohorts, by, label))
+    == labels.sum(label => group_size(earlier, by, label))
+      + labels.sum(label => if is_in_group(last.key, by, label) { last.value.size } else { 0 })
 }
 
 fn show_comparison(

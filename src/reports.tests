@@ -108,7 +108,7 @@ test "groups are compared by supplier, revision or working condition" {
     log_five_parts(field.engineer)
     for (query, expected) in [
       ("by=supplier", "Adler 4, Brandt 1"),
-      ("by=revision", "A 4, B 1"),
+      ("by=revision", "A 3, B 1, A 1"),
       ("by=condition", "dry 4, wet 1"),
       ("by=revision&supplier=Adler", "A 3, B 1"),
       ("by=supplier&revision=B&condition=wet", ""),
@@ -160,6 +160,16 @@ test "two suppliers' revisions of the same name are compared as two groups" {
       expect not field.analyst.get("/part-types/1/comparison?by={other}").body.contains("supplier")
     }
   })
+}
+
+test "revisions are ordered by supplier, and then by name" {
+  unsorted: [(Str, Str)] = [("Brandt", "A"), ("Adler", "C"), ("Adler Nord", "A"), ("Adler", "B")]
+  cohorts: Cohorts = Map.of(unsorted, ((supplier, revision)) => {
+    (Cohort { variant_id: 1, supplier, revision, condition: "dry" }, List<Life>())
+  })
+
+  expect group_labels(cohorts, :revision).map(label => "{label.supplier else "?"} {label.name}")
+    == ["Adler B", "Adler C", "Adler Nord A", "Brandt A"]
 }
 
 test "each verdict has its own name" {
