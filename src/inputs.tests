@@ -1,6 +1,6 @@
 // The reports and the due list answer only the question that was asked.
 import keys
-import server/scenarios
+import server/scenarios { anonymous }
 import ./scenes { add_past_part, with_field }
 
 with scenarios
@@ -22,5 +22,66 @@ test "a misspelled parameter is refused by name, and an empty filter is ignored"
     }
 
     expect field.analyst.get("/part-types/1/survival?supplier=").int_at("summary.parts") == 2
+  })
+}
+
+// Each route, with the parameters that README.md gives it.
+const routes: [(Str, [Str])] = [
+  ("/part-types/1/survival", ["supplier", "revision", "condition"]),
+  ("/part-types/1/comparison", ["by", "supplier", "revision", "condition"]),
+  ("/customers/1/due-parts", ["within_hours"]),
+]
+
+const parameters: [(Str, Str)] = [
+  ("by", "supplier"),
+  ("supplier", "Adler"),
+  ("revision", "A"),
+  ("condition", "dry"),
+  ("within_hours", "5"),
+  ("id", "1"),
+  ("filter", "x"),
+  ("limit", "5"),
+]
+
+test "each route takes just its own parameters, whether or not they have a value" {
+  with_field(field => {
+    for (path, known) in routes {
+      for (right, value) in parameters {
+        // A misspelled `by` is named too, though the right one is then missing.
+        needed = if known.has("by") and right != "by" { "by=condition&" } else { "" }
+        for name in ["{right}", "{right}s", "{right[1..]}", "{right.upper_ascii()}", "{right}[]"] {
+          for ending in ["={value}", "=", ""] {
+            reply = field.analyst.get("{path}?{needed}{name.percent_encode()}{ending}")
+            if not known.has(name) or name == "by" and ending.size <= 1 {
+              expect reply.status() == 400 and reply.text_at("field") == name
+            } else {
+              expect reply.status() == 200
+            }
+          }
+        }
+      }
+    }
+  })
+}
+
+test "a parameter's name means the same however it's encoded" {
+  with_field(field => {
+    _ = add_past_part(field.engineer, from: (0, 0), to: (10, 100))
+    path = "/part-types/1/survival"
+    expect field.analyst.get("{path}?&%73upplier=Brandt&").int_at("summary.parts") == 0
+    for query in ["supplier+=Brandt", "supplier%3DBrandt", "?supplier=Brandt", "=Brandt", "%FF=1"] {
+      expect field.analyst.get("{path}?{query}").status() == 400
+    }
+  })
+}
+
+test "a caller who may not ask is told that, and not what's misspelled" {
+  with_field(field => {
+    for (path, _) in routes {
+      expect anonymous().get("{path}?x=1").status() == 401
+      for client in [field.customer, field.engineer] {
+        expect client.get("{path}?x=1").status() == if path.contains("due") { 400 } else { 403 }
+      }
+    }
   })
 }
