@@ -39,4 +39,5 @@
 - The parts of the same supplier, revision and condition, however few, contradict a borrowed age if at least two of them failed younger, and their table is below the target at some younger age. A part that's younger than a contradicted age isn't listed, whatever `within_hours` is, and counts under `without_suggestion`. Once it reaches that age, it's listed as due. The reports' suggestions aren't affected.
 - Each supplier numbers its own revisions. A comparison by revision has a group for each supplier and revision that has parts, ordered by supplier and then by revision. A `revision` filter without a `supplier` still takes that revision from every supplier.
 - Suggested ages rest on every customer's parts. A customer is shown the age, but no table and no supplier.
-- Names have 1 to 100 characters, with no space at either end. Two suppliers, conditions, part numbers, serials, positions in a machine or revisions from a supplier can't differ only in case, in how an accent is encoded, or by a no-break space, a soft hyphen or a space with no width. A supplier, condition or revision has to be given as it's listed, in a report's filter too. A query parameter that's unknown or empty is ignored, so `suplier=Adler` filters nothing.
+- Names have 1 to 100 characters, with no space at either end. Two suppliers, conditions, part numbers, serials, positions in a machine or revisions from a supplier can't differ only in case, in how an accent is encoded, or by a no-break space, a soft hyphen or a space with no width. A supplier, condition or revision has to be given as it's listed, in a report's filter too.
+- On the survival table, the comparison and the due list, a query parameter that the route doesn't take gets 400, even if it's empty. The message names the first such one. That comes after 401 and 403, and before 404. Other routes ignore an unknown parameter. A filter or a `within_hours` that's empty is ignored.

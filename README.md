@@ -58,7 +58,7 @@ Each request needs `Authorization: Bearer TOKEN`, apart from `GET /healthz`. The
 | `GET /customers`, `/machines`, `/machines/:id` | all, a customer only their own | `customer_id?` and `serial?`, for machines |
 | `GET /customers/:id/due-parts` | all, a customer only their own | `within_hours?` also lists those that soon will be |
 
-A list of `items` comes 100 at a time, and its `next` is the `after` for the next page. A write that's repeated with the same `Idempotency-Key` header is done once, except that asking for a token always makes a new one.
+The survival table, the comparison and the due list refuse any other query parameter with 400. A list of `items` comes 100 at a time, and its `next` is the `after` for the next page. A write that's repeated with the same `Idempotency-Key` header is done once, except that asking for a token always makes a new one.
 
 A table has a row for each age at which a part failed, was removed or was last seen running, with the survival and its 95% interval. A comparison has each group's failures beside those expected if all parts were alike, and the log-rank `p_value` of that group against the rest. By revision, each supplier's revisions are groups of their own, which have a `supplier` beside their `name`. Each group's suggestion has one of these verdicts:
 
@@ -95,6 +95,7 @@ The database doesn't check that an entry's saved hours follow from the readings 
 - Saving the hours. Drawn runs of late entries, meter replacements, corrections, withdrawals, installations, repeats and removals are compared with a plain model, one request at a time and three at once (src/drawn_runs.tests).
 - That the queries return the right parts, each once and with its own part type's policy, and that the replies are written correctly.
 - Who may see and do what. Every route but the two for tokens is tried in each role, and those two have a test of their own in each role. A customer gets the same replies with and without another customer's machine and parts, as long as the suggested age, and whether it's contradicted, stay the same, and whichever supplier their part is from. Both rest on every customer's parts, and a gap in the ids shows that other rows exist.
+- That the reports and the due list take just their own query parameters (src/inputs.tests), and the order of a comparison's groups.
 - That names which look the same are one name (src/names.tests).
 - The intervals and the log-rank test, against a published trial.
 - The built server on a large fleet, against a separate calculation (test/large_fleet.py, which slow/million_parts.sh runs at ten times the size).

@@ -8,6 +8,7 @@ import server/verbs { Verbs }
 import ./access { Viewer }
 import ./advice { Advice, Basis, Limit, Policy }
 import ./fleet { Cohorts, lives_where }
+import ./inputs
 import ./life { Life, Span }
 import ./survival { observed_at }
 
@@ -50,13 +51,19 @@ data DuePart is Json {
 // The counts keep an empty list from being taken for an all-clear.
 data DueList is Json { parts: List<DuePart>, running: Int, without_suggestion: Int }
 
-data Lookahead is http.Query { within_hours: Size = 0 }
+data Lookahead is http.Query { within_hours: Size? = none }
 
-fn list_due_parts(viewer: Viewer, request: http.Request, id: Int, ahead: Lookahead) -> DueList {
+fn list_due_parts(
+  viewer: Viewer,
+  request: http.Request,
+  id: Int,
+  query: http.Later<Lookahead>,
+) -> DueList {
+  within_hours = inputs.exact_query(request, query).within_hours else 0
   running = db.snapshot(tx => running_parts(edit tx, viewer, id))
   variant_ids = Set.of(running.map(part => part.variant_id)).keys()
   cohorts = fleet.load(viewer, "variant_id = any({variant_ids})")
-  request.compute(() => due_list(running, cohorts, ahead.within_hours))
+  request.compute(() => due_list(running, cohorts, within_hours))
 }
 
 fn running_parts(edit tx: Tx, viewer: Viewer, customer_id: Int) -> List<RunningPart> {

@@ -35,6 +35,7 @@ test "a part falls due at its suggested age, across a meter replacement, until i
     _ = log_reading(ann, day: 60, reading: 99)
     expect cy.get(path).body == `{"parts":[],"running":2,"without_suggestion":1}`
     expect listed(cy.get("{path}?within_hours=1")) == "jaw 1 false"
+    expect listed(cy.get("{path}?within_hours=")) == ""
 
     _ = log_reading(ann, day: 61, reading: 100)
     expect listed(cy.get(path)) == "jaw 0 true"

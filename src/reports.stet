@@ -162,9 +162,9 @@ fn show_survival(
   analyst: Analyst,
   request: http.Request,
   id: Int,
-  filter: Filter,
+  query: http.Later<Filter>,
 ) -> SurvivalTable {
-  (policy, cohorts) = load(analyst, id, filter)
+  (policy, cohorts) = load(analyst, id, inputs.exact_query(request, query))
   request.compute(() => survival_table(fleet.pool(cohorts, _ => true), policy))
 }
 
@@ -183,7 +183,7 @@ fn label_of(cohort: Cohort, by: Factor) -> Label {
   }
 }
 
-data Grouping is http.Query { by: Factor }
+data Grouping is http.Query { by: Factor, filter: format.Flat<Filter> }
 data Group is Json { label: format.Flat<Label>, summary: Summary, versus_others: LogRank }
 data Comparison is Json { policy: Policy, groups: List<Group> }
 
@@ -271,9 +271,9 @@ fn show_comparison(
   analyst: Analyst,
   request: http.Request,
   id: Int,
-  grouping: Grouping,
-  filter: Filter,
+  query: http.Later<Grouping>,
 ) -> Comparison {
-  (policy, cohorts) = load(analyst, id, filter)
+  grouping = inputs.exact_query(request, query)
+  (policy, cohorts) = load(analyst, id, grouping.filter.value)
   request.compute(() => compare_groups(cohorts, grouping.by, policy))
 }
