@@ -1,16 +1,5 @@
 # Notes
 
-## Open questions about the spec
-- **How few parts are "too few"?** Fewer than 10 still under observation. Reliability staff can change that for each part type.
-- **Which age is suggested?** The first at which less than 90% survive, also set for each part type. The spec gives no costs, so it isn't a cost optimum, and it doesn't ask whether the parts wear out or fail at random.
-- **What if survival hasn't fallen that far when too few parts remain?** No age is suggested. Suggesting the last observed age would have good parts replaced just because they're new to the fleet.
-- **Are used parts ever fitted?** We assume not. Each installation is a new part, of age 0.
-- **Should parts that are dead on arrival stop a group's suggestion?** They do, once they take its survival below the target at age 0. None of that group's parts is then listed as due. The alternative is to leave them out of the table.
-- **Where do a stopped meter's hours belong?** All `uncounted_hours` go between the replacement and the entry before it, and have to fit there. So a part that failed while the meter stood still gets none of them, and its successor gets them all, or the replacement is refused. An engineer can put some earlier, by logging a replacement there whose `new_reading` equals its `reading`. The alternative is to spread them by the calendar, which is a guess.
-- **Which condition does a part that's logged late get?** The machine's condition today, unless `condition` is given, since earlier ones aren't kept. That includes a part that's withdrawn and logged again. The alternative is to date each change of condition.
-- **Should positions come from a list?** They're free text, so "left jaw" and "jaw left" can each hold a part, and both are counted.
-- **Should the meter's 24 hours of leeway add up?** Each pair of neighboring entries gets its own, so 50 entries within a minute can age a part by 1,200 hours. One allowance for any two entries would stop that, but each write would have to read the whole log.
-
 ## Rules that must always hold
 1. A part that was removed while it still worked counts as observed until then, and never as a failure.
 2. A part that's still running counts in every table, for the hours that it has run.
@@ -22,19 +11,26 @@
 8. A part that has reached its suggested age, borrowed or not, is on its owner's due list.
 
 ## Other rules
+- Each installation is a new part, of age 0. Used parts aren't fitted.
 - A running part is observed until its machine's latest reading. Hours since then aren't guessed, so a due list is as old as its `read_at`.
-- A meter shows whole hours, up to 9,999,999. It may not run backward, or gain over 24 hours more than the time between two neighboring entries, counting `uncounted_hours`.
+- A meter shows whole hours, up to 9,999,999. It may not run backward, or gain over 24 hours more than the time between two neighboring entries, counting `uncounted_hours`. Each pair of neighbors has its own 24 hours, so they add up over many entries.
+- All of a stopped meter's `uncounted_hours` go between the replacement and the entry before it, and have to fit there. So a part that failed while the meter stood still gets none of them, and its successor gets them all, or the replacement is refused. An engineer can put some earlier, by logging a replacement there whose `new_reading` equals its `reading`.
 - A machine's hours begin at its first entry's `reading` plus its `uncounted_hours`.
 - Entries may be logged in any order, dated from 1970 until ten minutes from now. Each has to fit between its neighbors.
 - A machine has one entry for each moment, which an installation, a removal and a meter replacement at that moment share. Their readings have to agree, and at a replacement either meter's will do.
+- Positions are free text, so "left jaw" and "jaw left" can each hold a part, and both are counted.
 - A part whose successor is already logged has to be logged together with its `removal`. The installation has to fit the log first, and then the removal.
 - At any one moment, at most one part may go both into and out of a position, whatever its variant or reason. A second gets 409, even if its removal is sent on its own, and has to be given another time. A part that goes in at that moment and stays is accepted. Such pairs from before this rule stay counted, and follow corrections to the log.
 - A wrong time or reading is corrected in the log, and the parts follow. For anything else that's wrong, such as a removal's reason, withdraw the part and log it again. Withdrawing deletes it, and leaves its readings in the log.
 - A request's corrections are made in their order, and none may move an entry to a moment that has one then. Their readings are checked together at the end.
 - A part keeps the working condition that it was installed in, even if its machine's changes. It goes with its machine to a new owner.
+- A part that's logged late, or withdrawn and logged again, gets its machine's condition of today, unless `condition` is given. A machine's earlier conditions aren't kept.
 - A part that's removed working, or last seen running, at the very age of a failure is still at risk at that age.
 - A survival of exactly the target meets it. Survival is shown rounded down to six places.
-- `min_at_risk` is at least 2, and `target_survival` is from 0.0001 to 0.9999.
+- Too few parts are fewer than `min_at_risk` still under observation. The suggested age is the first at which less than `target_survival` survive. It takes no account of costs, or of whether the parts wear out or fail at random.
+- Reliability staff set both for each part type. `min_at_risk` starts at 10 and is at least 2. `target_survival` starts at 0.9 and is from 0.0001 to 0.9999.
+- If survival hasn't fallen below the target by the time that too few parts remain, no age is suggested.
+- Parts that are dead on arrival count in the table. Once they take a group with enough parts below the target at age 0, it has no suggested age, and none of its parts is listed as due.
 - A part is due once its hours reach the suggested age for its supplier, revision and condition. If that group has none, the age for the same supplier and revision in all conditions is borrowed, unless its own group is known to last that long, or to miss the target when new. The due list's `basis` says which, and rule 4 holds for that group. Other suppliers and revisions are never used.
 - The parts of the same supplier, revision and condition, however few, contradict a borrowed age if at least two of them failed younger, and their table is below the target at some younger age. A part that's younger than a contradicted age isn't listed, whatever `within_hours` is, and counts under `without_suggestion`. Once it reaches that age, it's listed as due. The reports' suggestions aren't affected.
 - Each supplier numbers its own revisions. A comparison by revision has a group for each supplier and revision that has parts, ordered by supplier and then by revision. A `revision` filter without a `supplier` still takes that revision from every supplier.

@@ -1,6 +1,6 @@
 # Machine Part Survival Tables
 
-An HTTP service on Postgres that estimates how many operating hours machine parts last, counting those that are still running. Service engineers log installations, hour-meter readings, failures and precautionary replacements. Reliability staff get Kaplan-Meier tables, comparisons and suggested replacement ages, and customers see which of their own parts are due. NOTES.md has the rules, and the questions that the spec left open.
+An HTTP service on Postgres that estimates how many operating hours machine parts last, counting those that are still running. Service engineers log installations, hour-meter readings, failures and precautionary replacements. Reliability staff get Kaplan-Meier tables, comparisons and suggested replacement ages, and customers see which of their own parts are due. NOTES.md has the rules.
 
 ## Running it
 It needs Postgres 14 or later, with a UTF-8 database whose `LC_CTYPE` isn't plain `C`, where Ü and ü wouldn't be one letter. `stet build` writes the program to tmp/main, and `stet release` writes one for production to out/.
