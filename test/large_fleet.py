@@ -124,6 +124,10 @@ def check_reports():
         assert group["summary"]["suggestion"]["replace_at_hours"] == age, group
         assert group["versus_others"]["p_value"] < 0.001, group
 
+    # Each supplier has one revision, and both call it A.
+    by_revision = call("GET", "/part-types/1/comparison?by=revision")["groups"]
+    assert by_revision == [{**group, "name": "A", "supplier": group["name"]} for group in groups]
+
     due = 0
     for variant in [1, 2]:
         for condition in ["dry", "wet"]:
