@@ -9,10 +9,13 @@
 6. No part is counted twice: a position holds one part at a time, and a part is removed once. A part that's logged together with its removal is counted once, however often it's sent.
 7. No part is promised hours up to an age that the parts in its own condition contradict.
 8. A part that has reached its suggested age, borrowed or not, is on its owner's due list.
+9. No self-reading or forecast changes a log, a table, a suggested age or a due list. Nor does a self-reading stand in the way of a change to a log.
+10. Each of a customer's running parts is in exactly one of a plan's `parts`, `unplanned` and `later`.
+11. A part that's due on the due list is in every plan's `parts`.
 
 ## Other rules
 - Each installation is a new part, of age 0. Used parts aren't fitted.
-- A running part is observed until its machine's latest reading. Hours since then aren't guessed, so a due list is as old as its `read_at`.
+- A running part is observed until the latest entry in its machine's log. Only a plan looks past that, so a due list is as old as its `read_at`.
 - A meter shows whole hours, up to 9,999,999. It may not run backward, or gain over 24 hours more than the time between two neighboring entries, counting `uncounted_hours`. Each pair of neighbors has its own 24 hours, so they add up over many entries.
 - All of a stopped meter's `uncounted_hours` go between the replacement and the entry before it, and have to fit there. So a part that failed while the meter stood still gets none of them, and its successor gets them all, or the replacement is refused. An engineer can put some earlier, by logging a replacement there whose `new_reading` equals its `reading`.
 - A machine's hours begin at its first entry's `reading` plus its `uncounted_hours`.
@@ -30,10 +33,23 @@
 - Too few parts are fewer than `min_at_risk` still under observation. The suggested age is the first at which less than `target_survival` survive. It takes no account of costs, or of whether the parts wear out or fail at random.
 - Reliability staff set both for each part type. `min_at_risk` starts at 10 and is at least 2. `target_survival` starts at 0.9 and is from 0.0001 to 0.9999.
 - If survival hasn't fallen below the target by the time that too few parts remain, no age is suggested.
-- Parts that are dead on arrival count in the table. Once they take a group with enough parts below the target at age 0, it has no suggested age, and none of its parts is listed as due.
+- Parts that are dead on arrival count in the table. Once they take a group with enough parts below the target at age 0, it has no suggested age, and none of its parts is listed as due. A plan names them as `early_failures`.
 - A part is due once its hours reach the suggested age for its supplier, revision and condition. If that group has none, the age for the same supplier and revision in all conditions is borrowed, unless its own group is known to last that long, or to miss the target when new. The due list's `basis` says which, and rule 4 holds for that group. Other suppliers and revisions are never used.
 - The parts of the same supplier, revision and condition, however few, contradict a borrowed age if at least two of them failed younger, and their table is below the target at some younger age. A part that's younger than a contradicted age isn't listed, whatever `within_hours` is, and counts under `without_suggestion`. Once it reaches that age, it's listed as due. The reports' suggestions aren't affected.
 - Each supplier numbers its own revisions. A comparison by revision has a group for each supplier and revision that has parts, ordered by supplier and then by revision. A `revision` filter without a `supplier` still takes that revision from every supplier.
 - Suggested ages rest on every customer's parts. A customer is shown the age, but no table and no supplier.
 - Names have 1 to 100 characters, with no space at either end. Two suppliers, conditions, part numbers, serials, positions in a machine or revisions from a supplier can't differ only in case, in how an accent is encoded, or by a no-break space, a soft hyphen or a space with no width. A supplier, condition or revision has to be given as it's listed, in a report's filter too.
-- On the survival table, the comparison and the due list, a query parameter that the route doesn't take gets 400, even if it's empty. The message names the first such one. That comes after 401 and 403, and before 404. Other routes ignore an unknown parameter. A filter or a `within_hours` that's empty is ignored.
+- On the survival table, the comparison, the due list and the plan, a query parameter that the route doesn't take gets 400, even if it's empty. The message names the first such one. That comes after 401 and 403, and before 404. Other routes ignore an unknown parameter. A filter or a `within_hours` that's empty is ignored.
+
+### Self-readings and plans
+- A self-reading's time and reading have an entry's limits. It has to be later than the log's latest entry, and fit after it by the meter's rules. Otherwise, or if the log is empty, it gets 409.
+- A machine keeps only the last self-reading that was accepted, even if that's earlier or lower than the one before. It goes with the machine to a new owner.
+- A plan judges the self-reading against the log as it stands then, and ignores it while it would be refused. So it counts again if the entry that ruled it out is withdrawn.
+- A machine's latest point is its usable self-reading, or else its latest entry. Its base is the latest entry at least 365 days before that, or else its first entry.
+- A machine's pace is the hours gained from base to latest point, across meter replacements and with uncounted hours, divided by the time between them, and at most 24 hours a day. If they're under 30 days apart, it has no pace. These days are spans of 24 hours, and not dates.
+- In a plan, a part's `hours` and `read_at` are those at the latest point. Its replacement age follows the due list's rules, with these hours deciding whether it has reached a contradicted age.
+- `due_on` is the day on which a part reaches its age, going on from the latest point at the unrounded pace. If it has already reached it, it's the latest point's day. Dates are in UTC, midnight belongs to the day that it begins, and today's date plays no part.
+- A plan's `parts` are those that have reached their age, whatever `until` is, and those whose `due_on` is `until` or earlier. They're ordered by `due_on`, then `id`. `until` is any date from 0000-01-01 to 9999-12-31, and a missing, empty or invalid one gets 400.
+- `unplanned` has the parts that can't be dated, ordered by `id`, each with the first `reason` that applies: `early_failures` if its own condition fails when new or contradicts its borrowed age, `no_suggestion` if it has no age, or `no_pace`.
+- `later` counts the other running parts, including those with hours left at a pace of 0.
+- `totals` counts each part type in `parts`, over all its suppliers and revisions. It's ordered by number, character by character, so SJ-100 comes before SJ-40.
