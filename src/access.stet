@@ -13,6 +13,7 @@ import server/tables
 import server/verbs { NoDatabase }
 import ./due { RunningPart }
 import ./fleet { Observation }
+import ./self_readings { LatestEntry }
 
 // ## Callers
 
@@ -82,6 +83,16 @@ pub Admin is verbs.Caller<Text> {
   checks = ["customer", "engineer", "reliability"]
   fn admit(take by: Viewer, _given: (), edit _tx: NoDatabase) -> Admin {
     Admin { employee: employee_as(by, :admin) }
+  }
+}
+
+// A customer's person, a service engineer or an admin.
+pub check MeterReader { pub readonly viewer: Viewer }
+
+pub MeterReader is verbs.Caller<Text> {
+  checks = ["reliability"]
+  fn admit(take by: Viewer, _given: (), edit _tx: NoDatabase) -> MeterReader {
+    MeterReader { viewer: if is_employee(by) { employee_as(by, :engineer).viewer } else { by } }
   }
 }
 
@@ -223,6 +234,34 @@ pub fn entries(_: Employee) -> sql.Rows<Entries> { Entries.rows().read_only() }
 // package.stet keeps this for logbook.stet, where each change is checked.
 pub fn editable_entries(turn: Turn) -> sql.Writable<Entries, sql.Everyone> {
   Entries.rows().restrict_to("machine_id = {turn.machine_id}")
+}
+
+// A self-reading is judged against this. A machine whose log is empty has no row.
+pub fn latest_entries(viewer: Viewer) -> sql.Rows<LatestEntry> {
+  """
+    select entry.machine_id, entry.at, entry.reading, entry.new_reading, entry.uncounted_hours,
+      entry.machine_hours
+    from {visible_machines(viewer)}
+      join {Entries.rows()} on entry.machine_id = machine.id and entry.at = machine.read_at
+    """
+}
+
+// ## Self-readings
+
+pub type SelfReadings {}
+
+SelfReadings is tables.Shared {
+  name = "self_reading"
+  fixed = ["machine_id"]
+}
+
+pub fn editable_self_reading(
+  edit tx: Tx,
+  reader: MeterReader,
+  machine_id: Int,
+) -> sql.Writable<SelfReadings, sql.Everyone> {
+  seen = tx.one<Int>("select id from {visible_machines(reader.viewer)} where id = {machine_id}")
+  SelfReadings.rows().restrict_to("machine_id = {error.found(seen)}")
 }
 
 // ## Parts

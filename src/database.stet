@@ -281,5 +281,16 @@ pub Migrations is db.Schema {
         """,
       moment_taken,
     ),
+
+    // It has no hours and refers to no entry, since the log may change under it.
+    db.step(
+      "create_self_reading",
+      """
+        create table self_reading (
+          machine_id bigint primary key references machine,
+          at timestamptz not null,
+          reading bigint not null)
+        """,
+    ),
   ]
 }

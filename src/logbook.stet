@@ -153,7 +153,7 @@ pub fn record(edit tx: Tx, turn: Turn, new: Entry) -> Logged {
 }
 
 // An entry in the future would hold up every true one until then. The margin is for a fast clock.
-fn check_time(at: Moment) {
+pub fn check_time(at: Moment) {
   is_past = Moment.epoch() <= at <= Clock.now() + 10m
   _ = error.check_field("at", if is_past { some(at) } else { none }, "must be from 1970 until now")
 }
@@ -201,7 +201,7 @@ fn settle(edit tx: Tx, turn: Turn, since: Moment) {
     """)
 }
 
-fn refusal(conflict: meter.Conflict) -> error.Error {
+pub fn refusal(conflict: meter.Conflict) -> error.Error {
   (from, to) = (conflict.earlier.at, conflict.later.at)
   match conflict.fault {
     :runs_backward => error.conflict(

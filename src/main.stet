@@ -23,12 +23,14 @@ import ./logbook
 import ./machines
 import ./parts
 import ./reports
+import ./self_readings
 
 fn add_routes(edit router: http.Router<Text>) {
   customers.add_routes(edit router)
   accounts.add_routes(edit router)
   catalog.add_routes(edit router)
   machines.add_routes(edit router)
+  self_readings.add_routes(edit router)
 
   // Reading the rows of a long list, or writing it out, can pass the usual 250 ms in one stretch.
   router.with(http.Options { cpu: 2s }, group => {

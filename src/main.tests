@@ -36,6 +36,7 @@ fn set_up_customer(name: Str) -> Customer {
 
   person = add_user(name, "customer", id)
   expect person.get("/customers/{id}/due-parts").int_at("parts.size") == 1
+  expect scenes.send_self_reading(person, 70, 500, machine).status() == 201
   _ = person.get("/machines?after={person.get("/machines?limit=1").text_at("next")}")
   _ = remove_part(engineer, belt.int_at("id"), 50, 400, "precaution")
   _ = engineer.delete("/machines/{other}/log/{spare}")
@@ -57,7 +58,7 @@ fn set_up_customer(name: Str) -> Customer {
       "PATCH /machines/:id",
     ],
     refused: [
-      (person, "POST PUT PATCH DELETE /*"),
+      (person, "POST PUT PATCH DELETE /* except /machines/:id/self-readings"),
       (analyst, "POST PUT PATCH DELETE /* except /suppliers /conditions /part-types/*"),
       (engineer, "POST PUT PATCH DELETE /* except /machines/* /parts/*"),
     ],
@@ -103,6 +104,10 @@ test "a customer learns nothing of another's machines and parts, beyond the sugg
       _ = add_past_part(admin(), (0, 0), (100, 700), position: "secret jaw", machine: machine)
       install_part(admin(), 0, 0, position: "secret knife", machine: machine)
     })
+
+    for outsider in [cy, anonymous()] {
+      for machine in 1..=3 { _ = scenes.send_self_reading(outsider, 110, 950, machine) }
+    }
 
     worlds.also_get(["/machines?limit=1", "/customers?limit=1", "/machines?serial=Secret-3"])
   })

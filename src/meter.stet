@@ -39,7 +39,7 @@ spec fn can_follow(earlier: Entry, later: Entry) -> Bool {
       <= later.at.micros() - earlier.at.micros()
 }
 
-fn hours_between(earlier: Entry, later: Entry) -> Int {
+pub fn hours_between(earlier: Entry, later: Entry) -> Int {
   claim succeeds == can_follow(earlier, later)
   claim if succeeds { result == ran_between(earlier, later) }
 

@@ -83,6 +83,10 @@ pub fn log_reading(client: TestClient, day: Int, reading: Int, machine: Int = 1)
   client.post("/machines/{machine}/readings", on_day(day, reading).finish())
 }
 
+pub fn send_self_reading(client: TestClient, day: Int, reading: Int, machine: Int = 1) -> Reply {
+  client.post("/machines/{machine}/self-readings", on_day(day, reading).finish())
+}
+
 pub fn replace_meter(client: TestClient, day: Int, reading: Int, new_reading: Int) -> Reply {
   body = on_day(day, reading).put("new_reading", new_reading).finish()
   client.post("/machines/1/meter-replacements", body)
