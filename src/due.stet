@@ -147,21 +147,52 @@ spec fn limit_for(part: RunningPart, cohorts: Cohorts) -> Limit? {
   if is_withheld { none } else { some(limit) }
 }
 
-// Returns each part's replacement age, if it has one. A group is assessed only once.
-fn limits_of(running: [RunningPart], cohorts: Cohorts) -> List<Limit?> {
+// The part's own condition fails when new, or contradicts its borrowed age.
+spec fn fails_early(part: RunningPart, cohorts: Cohorts) -> Bool {
+  own = group_of(part, :same_condition)
+  own.finding(cohorts).advice is :fails_when_new
+    or suggested_for(part, cohorts) is some(limit)
+      and limit.basis is :all_conditions
+      and own.contradicts(limit.hours, cohorts)
+}
+
+// What the fleet says about one part, however long it has run.
+data Guidance { suggested: Limit?, fails_early: Bool }
+
+fn Guidance.new(own: Finding, wider: Finding) -> Guidance {
+  suggested = advice.limit(own.advice, wider.advice)
+  is_contradicted =
+    suggested is some(limit) and limit.basis is :all_conditions and own.contradicts(limit.hours)
+  Guidance { suggested, fails_early: own.advice is :fails_when_new or is_contradicted }
+}
+
+// The part's replacement age once it has run these hours, if it has one then.
+fn Guidance.limit_at(self, hours: Int) -> Limit? {
+  limit = try @suggested
+  if @fails_early and hours < limit.hours { none } else { limit }
+}
+
+// A group is assessed only once.
+fn guidance_for(running: [RunningPart], cohorts: Cohorts) -> List<Guidance> {
   claim result.size == running.size
-  claim every i, part in running { result[i] == limit_for(part, cohorts) }
   claim every i, part in running {
-    if result[i] is some(limit) { group_of(part, limit.basis).supports(limit.hours, cohorts) }
+    result[i].suggested == suggested_for(part, cohorts)
+      and result[i].fails_early == fails_early(part, cohorts)
   }
 
   claim every i, part in running {
-    if result[i] is some(limit) {
+    if result[i].suggested is some(limit) {
+      group_of(part, limit.basis).supports(limit.hours, cohorts)
+    }
+  }
+
+  claim every i, part in running {
+    if result[i].suggested is some(limit) {
       not group_of(part, :same_condition).fails_before(limit.hours, cohorts)
     }
   }
 
-  var known = Map<Group, Finding>(), limits = List<Limit?>()
+  var known = Map<Group, Finding>(), guidance = List<Guidance>()
   for done, part in running {
     invariant every group, found in known { found == group.finding(cohorts) }
     invariant every group, found in known {
@@ -180,38 +211,35 @@ fn limits_of(running: [RunningPart], cohorts: Cohorts) -> List<Limit?> {
       }
     }
 
-    invariant limits.size == done
-    invariant every i in 0..done { limits[i] == limit_for(running[i], cohorts) }
+    invariant guidance.size == done
     invariant every i in 0..done {
-      if limits[i] is some(limit) {
+      guidance[i].suggested == suggested_for(running[i], cohorts)
+        and guidance[i].fails_early == fails_early(running[i], cohorts)
+    }
+
+    invariant every i in 0..done {
+      if guidance[i].suggested is some(limit) {
         group_of(running[i], limit.basis).supports(limit.hours, cohorts)
       }
     }
 
     invariant every i in 0..done {
-      if limits[i] is some(limit) {
+      if guidance[i].suggested is some(limit) {
         not group_of(running[i], :same_condition).fails_before(limit.hours, cohorts)
       }
     }
 
     own = Group { variant_id: part.variant_id, condition: part.condition, policy: part.policy }
     wider = Group { variant_id: part.variant_id, condition: none, policy: part.policy }
-    limits.push(
-      part.limit(
+    guidance.push(
+      Guidance(
         known.get_or_insert_by(own, () => own.finding(cohorts)),
         known.get_or_insert_by(wider, () => wider.finding(cohorts)),
       )
     )
   }
 
-  limits
-}
-
-fn RunningPart.limit(self, own: Finding, wider: Finding) -> Limit? {
-  limit = try advice.limit(own.advice, wider.advice)
-  is_borrowed = limit.basis is :all_conditions
-  if is_borrowed and @hours() < limit.hours and own.contradicts(limit.hours) { return none }
-  limit
+  guidance
 }
 
 fn RunningPart.hours(self) -> Size {
@@ -288,10 +316,10 @@ fn due_list(running: [RunningPart], cohorts: Cohorts, within_hours: Size) -> Due
   claim result.running == running.size
   claim result.without_suggestion == running.count(part => limit_for(part, cohorts) is none)
 
-  limits = limits_of(running, cohorts)
+  guidance = guidance_for(running, cohorts)
   var parts = List<DuePart>(), without_suggestion = 0
   for index, part in running {
-    if limits[index] is some(limit) {
+    if guidance[index].limit_at(part.hours()) is some(limit) {
       row = due_part(part, limit)
       if row.hours_left <= within_hours { parts.push(row) }
     } else {
