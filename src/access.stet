@@ -14,6 +14,7 @@ import server/verbs { NoDatabase }
 import ./due { RunningPart }
 import ./fleet { Observation }
 import ./self_readings { LatestEntry }
+import ./usage { Base }
 
 // ## Callers
 
@@ -243,6 +244,19 @@ pub fn latest_entries(viewer: Viewer) -> sql.Rows<LatestEntry> {
       entry.machine_hours
     from {visible_machines(viewer)}
       join {Entries.rows()} on entry.machine_id = machine.id and entry.at = machine.read_at
+    """
+}
+
+// For each machine, the latest entry up to its cutoff, or else its first.
+pub fn bases(viewer: Viewer, machine_ids: [Int], cutoffs: [Moment]) -> sql.Rows<Base> {
+  """
+    select entry.machine_id, entry.at, entry.machine_hours
+    from unnest({machine_ids}::bigint[], {cutoffs}::timestamptz[]) as wanted (machine_id, cutoff)
+      join {visible_machines(viewer)} on machine.id = wanted.machine_id
+      join {Entries.rows()} on entry.machine_id = machine.id and entry.at = coalesce(
+        (select max(entry.at) from {Entries.rows()}
+          where entry.machine_id = machine.id and entry.at <= wanted.cutoff),
+        (select min(entry.at) from {Entries.rows()} where entry.machine_id = machine.id))
     """
 }
 

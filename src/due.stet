@@ -33,7 +33,7 @@ pub data RunningPart is Row {
 }
 
 // It leaves out the supplier, which is the maker's business.
-data DuePart is Json {
+pub data DuePart is Json {
   id: Int,
   machine_id: Int,
   serial: Text,
@@ -61,18 +61,22 @@ fn list_due_parts(
 ) -> DueList {
   within_hours = inputs.exact_query(request, query).within_hours else 0
   running = db.snapshot(tx => running_parts(edit tx, viewer, id))
-  variant_ids = Set.of(running.map(part => part.variant_id)).keys()
-  cohorts = fleet.load(viewer, "variant_id = any({variant_ids})")
+  cohorts = load_cohorts(viewer, running)
   request.compute(() => due_list(running, cohorts, within_hours))
 }
 
-fn running_parts(edit tx: Tx, viewer: Viewer, customer_id: Int) -> List<RunningPart> {
+pub fn running_parts(edit tx: Tx, viewer: Viewer, customer_id: Int) -> List<RunningPart> {
   _ = error.found(
     tx.one<Int>("select id from {access.visible_customers(viewer)} where id = {customer_id}")
   )
   tx.all<RunningPart>("""
     select * from {access.visible_running_parts(viewer)} where customer_id = {customer_id}
     """)
+}
+
+pub fn load_cohorts(viewer: Viewer, running: [RunningPart]) -> Cohorts {
+  variant_ids = Set.of(running.map(part => part.variant_id)).keys()
+  fleet.load(viewer, "variant_id = any({variant_ids})")
 }
 
 // ## Each part's replacement age
@@ -157,7 +161,7 @@ spec fn fails_early(part: RunningPart, cohorts: Cohorts) -> Bool {
 }
 
 // What the fleet says about one part, however long it has run.
-data Guidance { suggested: Limit?, fails_early: Bool }
+pub data Guidance { suggested: Limit?, fails_early: Bool }
 
 fn Guidance.new(own: Finding, wider: Finding) -> Guidance {
   suggested = advice.limit(own.advice, wider.advice)
@@ -167,13 +171,13 @@ fn Guidance.new(own: Finding, wider: Finding) -> Guidance {
 }
 
 // The part's replacement age once it has run these hours, if it has one then.
-fn Guidance.limit_at(self, hours: Int) -> Limit? {
+pub fn Guidance.limit_at(self, hours: Int) -> Limit? {
   limit = try @suggested
   if @fails_early and hours < limit.hours { none } else { limit }
 }
 
 // A group is assessed only once.
-fn guidance_for(running: [RunningPart], cohorts: Cohorts) -> List<Guidance> {
+pub fn guidance_for(running: [RunningPart], cohorts: Cohorts) -> List<Guidance> {
   claim result.size == running.size
   claim every i, part in running {
     result[i].suggested == suggested_for(part, cohorts)
@@ -242,7 +246,7 @@ fn guidance_for(running: [RunningPart], cohorts: Cohorts) -> List<Guidance> {
   guidance
 }
 
-fn RunningPart.hours(self) -> Size {
+pub fn RunningPart.hours(self) -> Size {
   @span.life(@machine_hours else panic("an installation is a reading")).hours
 }
 
@@ -331,7 +335,7 @@ fn due_list(running: [RunningPart], cohorts: Cohorts, within_hours: Size) -> Due
   DueList { parts, running: running.size, without_suggestion }
 }
 
-fn due_part(part: RunningPart, limit: Limit) -> DuePart {
+pub fn due_part(part: RunningPart, limit: Limit) -> DuePart {
   hours = part.hours()
   DuePart {
     id: part.id,

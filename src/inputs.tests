@@ -1,4 +1,4 @@
-// The reports and the due list answer only the question that was asked.
+// The reports, the due list and the plan answer only the question that was asked.
 import keys
 import server/scenarios { anonymous }
 import ./scenes { add_past_part, with_field }
@@ -30,6 +30,7 @@ const routes: [(Str, [Str])] = [
   ("/part-types/1/survival", ["supplier", "revision", "condition"]),
   ("/part-types/1/comparison", ["by", "supplier", "revision", "condition"]),
   ("/customers/1/due-parts", ["within_hours"]),
+  ("/customers/1/service-plan", ["until"]),
 ]
 
 const parameters: [(Str, Str)] = [
@@ -38,21 +39,27 @@ const parameters: [(Str, Str)] = [
   ("revision", "A"),
   ("condition", "dry"),
   ("within_hours", "5"),
+  ("until", "2025-10-28"),
   ("id", "1"),
   ("filter", "x"),
   ("limit", "5"),
 ]
 
+const required: [(Str, Str)] = [("by", "condition"), ("until", "2025-10-28")]
+
 test "each route takes just its own parameters, whether or not they have a value" {
   with_field(field => {
     for (path, known) in routes {
       for (right, value) in parameters {
-        // A misspelled `by` is named too, though the right one is then missing.
-        needed = if known.has("by") and right != "by" { "by=condition&" } else { "" }
+        // A required parameter that's misspelled is named too, though the right one is missing.
+        needed = required
+          .filter(((name, _)) => known.has(name) and name != right)
+          .map(((name, given)) => "{name}={given}&")
+          .join("")
         for name in ["{right}", "{right}s", "{right[1..]}", "{right.upper_ascii()}", "{right}[]"] {
           for ending in ["={value}", "=", ""] {
             reply = field.analyst.get("{path}?{needed}{name.percent_encode()}{ending}")
-            if not known.has(name) or name == "by" and ending.size <= 1 {
+            if not known.has(name) or required.any(one => one.0 == name) and ending.size <= 1 {
               expect reply.status() == 400 and reply.text_at("field") == name
             } else {
               expect reply.status() == 200
@@ -80,7 +87,8 @@ test "a caller who may not ask is told that, and not what's misspelled" {
     for (path, _) in routes {
       expect anonymous().get("{path}?x=1").status() == 401
       for client in [field.customer, field.engineer] {
-        expect client.get("{path}?x=1").status() == if path.contains("due") { 400 } else { 403 }
+        expect client.get("{path}?x=1").status()
+          == if path.starts_with("/customers") { 400 } else { 403 }
       }
     }
   })

@@ -22,6 +22,7 @@ import ./due
 import ./logbook
 import ./machines
 import ./parts
+import ./plan
 import ./reports
 import ./self_readings
 
@@ -36,6 +37,7 @@ fn add_routes(edit router: http.Router<Text>) {
   router.with(http.Options { cpu: 2s }, group => {
     reports.add_routes(edit group)
     due.add_routes(edit group)
+    plan.add_routes(edit group)
   })
 
   // An entry that's logged years late has all of the later ones checked, and perhaps moved.

@@ -36,6 +36,7 @@ fn set_up_customer(name: Str) -> Customer {
 
   person = add_user(name, "customer", id)
   expect person.get("/customers/{id}/due-parts").int_at("parts.size") == 1
+  expect person.get("/customers/{id}/service-plan?until=2030-01-01").int_at("parts.size") == 1
   expect scenes.send_self_reading(person, 70, 500, machine).status() == 201
   _ = person.get("/machines?after={person.get("/machines?limit=1").text_at("next")}")
   _ = remove_part(engineer, belt.int_at("id"), 50, 400, "precaution")
@@ -93,6 +94,11 @@ fn make_part_due(cy: TestClient, variant: Int) {
   expect cy.get("/customers/1/due-parts").int_at("parts.0.replace_at_hours") == 500
 }
 
+const plans: List<Text> = [
+  "/customers/1/service-plan?until=2030-01-01",
+  "/customers/2/service-plan?until=2030-01-01",
+]
+
 test "a customer learns nothing of another's machines and parts, beyond the suggested age" {
   set_time_limit(5m)
   two_worlds.run(with_catalog, worlds => {
@@ -110,6 +116,7 @@ test "a customer learns nothing of another's machines and parts, beyond the sugg
     }
 
     worlds.also_get(["/machines?limit=1", "/customers?limit=1", "/machines?serial=Secret-3"])
+    worlds.also_get(plans)
   })
 }
 
@@ -124,6 +131,7 @@ test "a customer can't tell which supplier their part is from" {
       () => admin().post("/part-types/1/variants", `{"supplier":"Brandt","revision":"C"}`),
     )
     make_part_due(cy, variant: 4)
+    worlds.also_get(plans)
   })
 }
 

@@ -1,0 +1,159 @@
+import keys
+import server/scenarios { Reply }
+import ./scenes {
+  Field, add_customer, add_machine, add_past_part, add_user, admin, install_part, log_reading,
+  with_field,
+}
+
+with scenarios
+with keys.Keys, keys.KeyChecks = scenes.test_keys()
+
+// The scenes count days from the start of 2020.
+fn on(date: Str) -> Int {
+  time.days_between(time.date(scenes.start_of_day(0)), Date.read(date) else panic("that's a date"))
+}
+
+// Another customer's jaws of variant 1 fail at this age.
+fn log_failures(count: Int, hours: Int, condition: Str) {
+  machine = add_machine("{condition} line", add_customer("Bakery"), condition)
+  for n in 0..count {
+    _ = add_past_part(admin(), (0, 0), (500, hours), position: "{n}", machine: machine)
+  }
+}
+
+// Runs a scene in which jaws are replaced at 3,000 hours. The next part is 11.
+fn with_jaws(scene: fn(Field)) {
+  with_field(field => {
+    log_failures(10, hours: 3000, condition: "dry")
+    scene(field)
+  })
+}
+
+fn log_ten_hours_a_day(machine: Int = 1) {
+  _ = install_part(admin(), on("2025-01-01"), 0, machine: machine)
+  _ = log_reading(admin(), on("2025-04-11"), 1000, machine)
+}
+
+fn plan_until(field: Field, until: Str) -> Reply {
+  field.customer.get("/customers/1/service-plan?until={until}")
+}
+
+fn listed(reply: Reply, list: Str, names: Str) -> Text {
+  List
+    .filled_by(reply.int_at("{list}.size"), i => {
+      names.words().map(name => reply.text_at("{list}.{i}.{name}")).join(" ")
+    })
+    .join(", ")
+}
+
+test "a part is in the plans that reach the day on which it falls due" {
+  with_jaws(field => {
+    log_ten_hours_a_day()
+    expect plan_until(field, "2025-10-28").body
+      == `{"parts":[{"id":11,"machine_id":1,"serial":"M-1","position":"jaw","part_number":"SJ-40",`
+        + `"part_name":"Sealing jaw","hours":1000,"read_at":"2025-04-11T00:00:00.000Z",`
+        + `"replace_at_hours":3000,"hours_left":2000,"is_due":false,"basis":"same_condition",`
+        + `"due_on":"2025-10-28","hours_per_day":10.00}],`
+        + `"unplanned":[],"later":0}`
+    expect plan_until(field, "2025-10-27").body == `{"parts":[],"unplanned":[],"later":1}`
+  })
+}
+
+test "a pace is measured from the latest entry that's at least 365 days back" {
+  with_jaws(field => {
+    for (date, reading) in [("2023-01-01", 0), ("2024-01-01", 100), ("2024-01-02", 110)] {
+      _ = log_reading(field.engineer, on(date), reading)
+    }
+
+    _ = install_part(field.engineer, on("2024-12-31"), 7400)
+    expect listed(plan_until(field, "2025-12-31"), "parts", "hours_per_day due_on")
+      == "20.00 2025-05-30"
+  })
+}
+
+test "each machine has its own pace, which may be capped, 0 or unknown" {
+  with_jaws(field => {
+    for n, (day, reading) in [(31, 700), (31, 744), (31, 0), (30, 500)] {
+      machine = add_machine("L-{n + 1}")
+      _ = install_part(field.engineer, on("2025-01-01"), 0, machine: machine)
+      _ = log_reading(field.engineer, on("2025-01-{day}"), reading, machine)
+    }
+
+    for until in ["2025-12-31", "9999-12-31"] {
+      reply = plan_until(field, until)
+      expect listed(reply, "parts", "serial hours_per_day due_on")
+        == "L-2 24.00 2025-05-05, L-1 23.33 2025-05-09"
+      expect reply.json_at("unplanned")
+        == `[{"id":14,"machine_id":6,"serial":"L-4","position":"jaw","part_number":"SJ-40",`
+          + `"part_name":"Sealing jaw","hours":500,"read_at":"2025-01-30T00:00:00.000Z",`
+          + `"reason":"no_pace"}]`
+      expect reply.int_at("later") == 1
+    }
+  })
+}
+
+test "a part that's due is in every plan, even with no pace or a pace of 0" {
+  with_field(field => {
+    log_failures(10, hours: 100, condition: "dry")
+    _ = install_part(field.engineer, on("2025-01-01"), 0)
+    _ = field.engineer.post(
+      "/machines/1/readings",
+      `{"at":"2025-01-11T00:30:00+01:00","reading":100}`,
+    )
+    reply = plan_until(field, "0000-01-01")
+    expect listed(reply, "parts", "hours_left is_due due_on") == "0 true 2025-01-10"
+    expect reply.json_at("parts.0.hours_per_day") == "null"
+
+    _ = log_reading(field.engineer, on("2026-06-01"), 100)
+    expect listed(plan_until(field, "2025-01-01"), "parts", "hours_per_day due_on")
+      == "0.00 2026-06-01"
+  })
+}
+
+test "a part with no age is unplanned, and one with a contradicted age until it reaches it" {
+  with_field(field => {
+    log_failures(200, hours: 5000, condition: "dry")
+    log_failures(8, hours: 100, condition: "wet")
+    wet = add_machine("M-2", condition: "wet")
+    log_ten_hours_a_day(wet)
+    _ = field.analyst.post("/part-types", `{"number":"B-7","name":"Belt"}`)
+    _ = field.analyst.post("/part-types/2/variants", `{"supplier":"Adler","revision":"A"}`)
+    _ = install_part(field.engineer, on("2025-01-01"), 0, "belt", variant: 4, machine: wet)
+
+    reply = plan_until(field, "2030-01-01")
+    expect reply.int_at("parts.size") == 0
+    expect listed(reply, "unplanned", "position reason") == "jaw early_failures, belt no_suggestion"
+  })
+}
+
+test "a plan names the parts whose own condition fails when new, before it asks for a pace" {
+  with_field(field => {
+    log_failures(10, hours: 0, condition: "dry")
+    _ = install_part(field.engineer, on("2025-01-01"), 0)
+    _ = install_part(field.engineer, on("2025-01-01"), 0, "other", variant: 2)
+    expect listed(plan_until(field, "2030-01-01"), "unplanned", "position reason")
+      == "jaw early_failures, other no_suggestion"
+  })
+}
+
+test "a plan needs a date, and a customer sees only their own" {
+  with_jaws(field => {
+    path = "/customers/1/service-plan"
+    log_ten_hours_a_day()
+    expect field.customer.get(path).status() == 400
+    for until in [
+      "", "2025-02-30", "2025-10-28&within_hours=5", "2025-1-2", "2025-10-28T00:00:00Z",
+      "10000-01-01",
+    ] {
+      expect plan_until(field, until).status() == 400
+    }
+
+    for client in [field.engineer, field.analyst, admin()] {
+      expect client.get("{path}?until=2025-10-28").body == plan_until(field, "2025-10-28").body
+      expect client.get("/customers/2/service-plan?until=2025-10-28").int_at("parts.size") == 0
+      expect client.get("/customers/3/service-plan?until=2025-10-28").status() == 404
+    }
+
+    expect add_user("bo", "customer", 2).get("{path}?until=2025-10-28").status() == 404
+  })
+}
