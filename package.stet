@@ -11,5 +11,10 @@ limits src/main.stet
   only src/fleet may use src/access.whole_fleet
   nobody may use db.unchecked
 
+  // Self-readings serve plans alone.
+  only src/self_readings may use src/access.editable_self_reading
+  only src/usage may use src/access.visible_self_readings
+  only src/plan may use src/usage.load
+
   // A serializable write that takes seconds is run again whenever any other machine is written to.
   nobody may use db.all_serializable, db.serializable

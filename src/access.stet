@@ -269,6 +269,12 @@ SelfReadings is tables.Shared {
   fixed = ["machine_id"]
 }
 
+// package.stet keeps this for plans.
+pub fn visible_self_readings(viewer: Viewer) -> sql.Rows<SelfReadings> {
+  machines = visible_machines(viewer)
+  SelfReadings.rows().read_only().where("machine_id in (select machine.id from {machines})")
+}
+
 pub fn editable_self_reading(
   edit tx: Tx,
   reader: MeterReader,

@@ -16,7 +16,7 @@ pub fn add_routes(edit router: http.Router<Text>) {
   router.read("GET /customers/:id/service-plan", show_plan)
 }
 
-data Planned { part: Flat<DuePart>, due_on: Date, hours_per_day: HoursPerDay? }
+data Planned { part: Flat<DuePart>, due_on: Date, self_read: Bool, hours_per_day: HoursPerDay? }
 Planned is Json { writes_null = true }
 
 type Reason = early_failures | no_suggestion | no_pace
@@ -30,6 +30,7 @@ data Unplanned {
   part_name: Text,
   hours: Int,
   read_at: Moment,
+  self_read: Bool,
   reason: Reason,
 }
 
@@ -55,7 +56,16 @@ fn show_plan(viewer: Viewer, request: http.Request, id: Int, query: http.Later<H
 
 type Placement = planned(Planned) | unplanned(Unplanned) | later
 
-fn place(part: RunningPart, guidance: Guidance, machine: Usage, until: Date) -> Placement {
+fn at_latest_point(logged: RunningPart, machine: Usage) -> RunningPart {
+  RunningPart {
+    ..logged,
+    machine_hours: logged.machine_hours.map(hours => hours + machine.latest.unlogged_hours),
+    read_at: machine.latest.point.at,
+  }
+}
+
+fn place(logged: RunningPart, guidance: Guidance, machine: Usage, until: Date) -> Placement {
+  part = at_latest_point(logged, machine)
   limit = guidance.limit_at(part.hours()) else {
     reason: Reason = if guidance.fails_early { :early_failures } else { :no_suggestion }
     return :unplanned(unplanned_part(part, machine, reason))
@@ -63,15 +73,16 @@ fn place(part: RunningPart, guidance: Guidance, machine: Usage, until: Date) -> 
 
   hours_left = limit.hours - part.hours()
   due_on = if hours_left <= 0 {
-    time.date(machine.read_at)
+    time.date(machine.latest.point.at)
   } else {
     steady = machine.pace else return :unplanned(unplanned_part(part, machine, :no_pace))
-    steady.day_reached(machine.read_at, hours_left, until) else return :later
+    steady.day_reached(machine.latest.point.at, hours_left, until) else return :later
   }
 
   :planned(Planned {
     part: Flat(due.due_part(part, limit)),
     due_on,
+    self_read: machine.latest.self_read,
     hours_per_day: machine.pace?.hours_per_day(),
   })
 }
@@ -85,7 +96,8 @@ fn unplanned_part(part: RunningPart, machine: Usage, reason: Reason) -> Unplanne
     part_number: part.part_number,
     part_name: part.part_name,
     hours: part.hours(),
-    read_at: machine.read_at,
+    read_at: machine.latest.point.at,
+    self_read: machine.latest.self_read,
     reason,
   }
 }

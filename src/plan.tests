@@ -2,7 +2,7 @@ import keys
 import server/scenarios { Reply }
 import ./scenes {
   Field, add_customer, add_machine, add_past_part, add_user, admin, install_part, log_reading,
-  with_field,
+  replace_meter, send_self_reading, with_field,
 }
 
 with scenarios
@@ -53,7 +53,7 @@ test "a part is in the plans that reach the day on which it falls due" {
       == `{"parts":[{"id":11,"machine_id":1,"serial":"M-1","position":"jaw","part_number":"SJ-40",`
         + `"part_name":"Sealing jaw","hours":1000,"read_at":"2025-04-11T00:00:00.000Z",`
         + `"replace_at_hours":3000,"hours_left":2000,"is_due":false,"basis":"same_condition",`
-        + `"due_on":"2025-10-28","hours_per_day":10.00}],`
+        + `"due_on":"2025-10-28","self_read":false,"hours_per_day":10.00}],`
         + `"unplanned":[],"later":0}`
     expect plan_until(field, "2025-10-27").body == `{"parts":[],"unplanned":[],"later":1}`
   })
@@ -86,7 +86,7 @@ test "each machine has its own pace, which may be capped, 0 or unknown" {
       expect reply.json_at("unplanned")
         == `[{"id":14,"machine_id":6,"serial":"L-4","position":"jaw","part_number":"SJ-40",`
           + `"part_name":"Sealing jaw","hours":500,"read_at":"2025-01-30T00:00:00.000Z",`
-          + `"reason":"no_pace"}]`
+          + `"self_read":false,"reason":"no_pace"}]`
       expect reply.int_at("later") == 1
     }
   })
@@ -123,6 +123,14 @@ test "a part with no age is unplanned, and one with a contradicted age until it 
     reply = plan_until(field, "2030-01-01")
     expect reply.int_at("parts.size") == 0
     expect listed(reply, "unplanned", "position reason") == "jaw early_failures, belt no_suggestion"
+
+    _ = send_self_reading(field.customer, on("2025-12-31"), 5100, wet)
+    after = plan_until(field, "2025-01-01")
+    expect listed(after, "parts", "position hours_left is_due basis due_on")
+      == "jaw -100 true all_conditions 2025-12-31"
+    expect listed(after, "unplanned", "position hours self_read read_at")
+      == "belt 5100 true 2025-12-31T00:00:00.000Z"
+    expect field.customer.get("/customers/1/due-parts").int_at("parts.size") == 0
   })
 }
 
@@ -155,5 +163,80 @@ test "a plan needs a date, and a customer sees only their own" {
     }
 
     expect add_user("bo", "customer", 2).get("{path}?until=2025-10-28").status() == 404
+  })
+}
+
+// ## With self-readings
+
+// Runs a scene in which the customer has sent 1,800 for 31 May, 50 days after the latest entry.
+fn with_self_reading(scene: fn(Field)) {
+  with_jaws(field => {
+    log_ten_hours_a_day()
+    expect send_self_reading(field.customer, on("2025-05-31"), 1800).status() == 201
+    scene(field)
+  })
+}
+
+fn forecast(field: Field) -> Text {
+  listed(plan_until(field, "2025-12-31"), "parts", "hours self_read hours_per_day due_on")
+}
+
+const from_may: Str = "1800 true 12.00 2025-09-08"
+
+test "a self-reading moves the plan, and nothing else" {
+  with_jaws(field => {
+    log_ten_hours_a_day()
+    paths = [
+      "/machines/1",
+      "/machines/1/log",
+      "/machines/1/parts",
+      "/part-types/1/survival",
+      "/part-types/1/comparison?by=condition",
+      "/customers/1/due-parts?within_hours=5000",
+    ]
+    before = paths.map(path => admin().get(path).body)
+    reply = send_self_reading(field.customer, on("2025-05-31"), 1800)
+    expect reply.status() == 201 and reply.int_at("machine_hours") == 1800
+    expect forecast(field) == from_may
+    expect paths.map(path => admin().get(path).body) == before
+  })
+}
+
+test "a refused self-reading leaves the plan alone, and a slip is mended by sending another" {
+  with_self_reading(field => {
+    cy = field.customer
+    for (client, date, reading, status) in [
+      (cy, "2025-05-31", 999, 409),
+      (cy, "2025-05-31", 2225, 409),
+      (cy, "2025-04-11", 1000, 409),
+      (add_user("bo", "customer", 2), "2025-05-31", 1500, 404),
+      (field.analyst, "2025-05-31", 1500, 403),
+    ] {
+      expect send_self_reading(client, on(date), reading).status() == status
+      expect forecast(field) == from_may
+    }
+
+    expect send_self_reading(cy, on("2025-05-21"), 1400).status() == 201
+    expect forecast(field) == "1400 true 10.00 2025-10-28"
+  })
+}
+
+test "a self-reading doesn't stand in the way of a meter replacement, which can rule it out" {
+  with_self_reading(field => {
+    expect replace_meter(field.engineer, on("2025-05-01"), 1200, new_reading: 0).status() == 201
+    expect forecast(field) == "1200 false 10.00 2025-10-28"
+    expect send_self_reading(field.customer, on("2025-05-31"), 600).int_at("machine_hours") == 1800
+    expect forecast(field) == from_may
+  })
+}
+
+test "a self-reading is ignored only while the log rules it out" {
+  with_self_reading(field => {
+    for (date, reading) in [("2025-05-31", 1800), ("2025-06-01", 1500), ("2025-05-30", 1801)] {
+      entry = log_reading(field.engineer, on(date), reading).int_at("id")
+      expect forecast(field).starts_with("{reading} false")
+      expect field.engineer.delete("/machines/1/log/{entry}").status() == 204
+      expect forecast(field) == from_may
+    }
   })
 }

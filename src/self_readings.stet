@@ -15,24 +15,24 @@ pub fn add_routes(edit router: http.Router<Text>) {
 
 // ## Judging a self-reading
 
-data SelfReading is Json { at: Moment, reading: Reading }
+pub data SelfReading is Json, Row { at: Moment, reading: Reading }
 
 pub data LatestEntry is Row { machine_id: Int, entry: Entry, machine_hours: Int }
 
 data TooEarly {}
 
-spec fn LatestEntry.allows(self, sent: SelfReading) -> Bool {
+pub spec fn LatestEntry.allows(self, sent: SelfReading) -> Bool {
   sent.at > @entry.at
     and @gain_until(sent) >= 0
     and (@gain_until(sent) - 24) * 3_600_000_000 <= sent.at.micros() - @entry.at.micros()
 }
 
-spec fn LatestEntry.gain_until(self, sent: SelfReading) -> Int {
+pub spec fn LatestEntry.gain_until(self, sent: SelfReading) -> Int {
   sent.reading - (@entry.new_reading else @entry.reading)
 }
 
 // Returns the machine's hours at a self-reading, or fails if it can't follow this entry.
-fn LatestEntry.hours_at(self, sent: SelfReading) -> Int {
+pub fn LatestEntry.hours_at(self, sent: SelfReading) -> Int {
   claim succeeds == @allows(sent)
   claim if succeeds { result == @machine_hours + @gain_until(sent) }
 
