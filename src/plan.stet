@@ -34,7 +34,14 @@ data Unplanned {
   reason: Reason,
 }
 
-data Plan is Json { parts: List<Planned>, unplanned: List<Unplanned>, later: Int }
+data Total { part_number: Text, part_name: Text, quantity: Int }
+
+data Plan is Json {
+  parts: List<Planned>,
+  unplanned: List<Unplanned>,
+  later: Int,
+  totals: List<Total>,
+}
 
 data Horizon is http.Query { until: Date }
 
@@ -118,5 +125,16 @@ fn service_plan(running: [RunningPart], usages: Usages, cohorts: Cohorts, until:
 
   parts.sort_by(row => (row.due_on, row.part.value.id))
   unplanned.sort_by_int(row => row.id)
-  Plan { parts, unplanned, later }
+  totals = totals_of(parts)
+  Plan { parts, unplanned, later, totals }
+}
+
+fn Planned.part_type(self) -> (Text, Text) { (@part.value.part_number, @part.value.part_name) }
+
+fn totals_of(parts: [Planned]) -> List<Total> {
+  var quantities = Map<(Text, Text), Int>()
+  for row in parts { quantities.increment(row.part_type()) }
+  quantities
+    .map(((part_number, part_name), quantity) => Total { part_number, part_name, quantity })
+    .sorted_by(total => total.part_number)
 }

@@ -54,8 +54,10 @@ test "a part is in the plans that reach the day on which it falls due" {
         + `"part_name":"Sealing jaw","hours":1000,"read_at":"2025-04-11T00:00:00.000Z",`
         + `"replace_at_hours":3000,"hours_left":2000,"is_due":false,"basis":"same_condition",`
         + `"due_on":"2025-10-28","self_read":false,"hours_per_day":10.00}],`
-        + `"unplanned":[],"later":0}`
-    expect plan_until(field, "2025-10-27").body == `{"parts":[],"unplanned":[],"later":1}`
+        + `"unplanned":[],"later":0,`
+        + `"totals":[{"part_number":"SJ-40","part_name":"Sealing jaw","quantity":1}]}`
+    expect plan_until(field, "2025-10-27").body
+      == `{"parts":[],"unplanned":[],"later":1,"totals":[]}`
   })
 }
 
@@ -88,6 +90,7 @@ test "each machine has its own pace, which may be capped, 0 or unknown" {
           + `"part_name":"Sealing jaw","hours":500,"read_at":"2025-01-30T00:00:00.000Z",`
           + `"self_read":false,"reason":"no_pace"}]`
       expect reply.int_at("later") == 1
+      expect listed(reply, "totals", "part_number quantity") == "SJ-40 2"
     }
   })
 }
@@ -141,6 +144,30 @@ test "a plan names the parts whose own condition fails when new, before it asks 
     _ = install_part(field.engineer, on("2025-01-01"), 0, "other", variant: 2)
     expect listed(plan_until(field, "2030-01-01"), "unplanned", "position reason")
       == "jaw early_failures, other no_suggestion"
+  })
+}
+
+test "totals count each part type over its variants, in order of number" {
+  with_jaws(field => {
+    _ = field.analyst.post("/part-types", `{"number":"B-7","name":"Toothed belt"}`)
+    _ = field.analyst.post("/part-types/2/variants", `{"supplier":"Adler","revision":"A"}`)
+    for variant in [3, 4] {
+      for n in 0..10 {
+        _ = add_past_part(admin(), (0, 0), (500, 3000), "failure", "{variant} {n}", variant, 2)
+      }
+    }
+
+    log_ten_hours_a_day()
+    for variant in [4, 3, 2] {
+      _ = install_part(admin(), on("2025-01-01"), 0, "{variant}", variant)
+    }
+
+    _ = install_part(admin(), on("2025-04-11"), 1000, "young belt", variant: 4)
+
+    reply = plan_until(field, "2025-10-28")
+    expect listed(reply, "parts", "position") == "jaw, 4, 3"
+    expect listed(reply, "totals", "part_number part_name quantity")
+      == "B-7 Toothed belt 1, SJ-40 Sealing jaw 2"
   })
 }
 
