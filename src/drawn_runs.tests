@@ -1,11 +1,13 @@
 // Sends drawn runs of late entries, corrections and withdrawals to the server and to a plain model,
-// and compares all the hours that follow from them.
+// and compares all the hours and plans that follow from them.
 import json
 import keys
 import random { Rng }
 import tasks
+import time
 import server/scenarios { Reply, TestClient }
-import ./log_model { Machine, Part, Removal, Request, Visit }
+import server/test_db
+import ./log_model { Machine, Part, Plan, Removal, Request, Visit }
 import ./scenes { Field, on_day, start_of_day, with_field }
 
 with scenarios
@@ -65,8 +67,7 @@ fn draw_repeat(edit rng: Rng, machine: Machine, part: Part) -> Request {
   :install(visit, part.position, none)
 }
 
-fn draw_request(edit rng: Rng, machine: Machine) -> Request {
-  day = rng.below(days)
+fn draw_request(edit rng: Rng, machine: Machine, day: Int) -> Request {
   visit = draw_visit(edit rng, machine, day)
   part = rng.choice(machine.parts)
   entry = rng.choice(machine.log)
@@ -118,6 +119,7 @@ fn send(client: TestClient, machine_id: Int, request: Request) -> Reply {
     }
     :remove(id, removal) => client.post("/parts/{id}/removal", removal_json(removal).finish())
     :withdraw_part(id) => client.delete("/parts/{id}")
+    :self_read(visit) => scenes.send_self_reading(client, visit.day, visit.reading, machine_id)
   }
 }
 
@@ -129,17 +131,21 @@ fn columns(reply: Reply, list: Str, names: [Str]) -> List<Text> {
   })
 }
 
-data Shown { latest: Text, log: List<Text>, parts: List<Text> }
+data Shown { latest: Text, log: List<Text>, parts: List<Text>, self_reading: Text? }
 
 fn shown_by_server(client: TestClient, machine_id: Int, log: Reply) -> Shown {
   machine = client.get("/machines/{machine_id}")
   parts = client.get("/machines/{machine_id}/parts")
+  kept = test_db.rows("""
+    select machine_id, extract(day from at - '2020-01-01Z') || ' ' || reading from self_reading
+    """)
   Shown {
     latest: "{machine.json_at("read_at")} {machine.json_at("hours")}",
     log: columns(log, "items", [
       "at", "reading", "new_reading", "uncounted_hours", "machine_hours",
     ]),
     parts: columns(parts, "items", ["id", "installed_at", "removed_at", "outcome", "hours"]),
+    self_reading: kept.first_where(row => row[0] == "{machine_id}").map(row => row[1] else "null"),
   }
 }
 
@@ -158,7 +164,8 @@ fn shown_by_model(machine: Machine) -> Shown {
   })
 
   latest = "{time_of(last_day)} {json.encode(last_day.map(day => machine.hours_on(day)))}"
-  Shown { latest, log, parts }
+  self_reading = machine.self_reading.map(visit => "{visit.day} {visit.reading}")
+  Shown { latest, log, parts, self_reading }
 }
 
 fn check_table(analyst: TestClient, machines: [Machine]) {
@@ -184,13 +191,32 @@ fn explanations(machine: Machine, calls: [(Request, Reply)]) -> List<Machine> {
   var reached = List<Machine>()
   for index, (request, reply) in calls {
     var after = copy machine
-    new_id = if reply.status() == 201 { reply.int_at("id") } else { 0 }
+    new_id = if request is :install(_, _, _) and reply.status() == 201 {
+      reply.int_at("id")
+    } else {
+      0
+    }
+
     if after.answer(request, new_id) == reply.status() {
       reached.append(explanations(after, calls[..index] + calls[index + 1..]))
     }
   }
 
   reached
+}
+
+// Has the model follow the server through these requests, and returns how many were saved.
+fn send_at_once(client: TestClient, id: Int, edit machine: Machine, requests: [Request]) -> Int {
+  calls = tasks.map_index(requests.size, i => (requests[i], send(client, id, requests[i])))
+  log = client.get("/machines/{id}/log")
+  shown = shown_by_server(client, id, log)
+  possible = explanations(machine, calls)
+  expect possible.map(state => shown_by_model(state)).has(shown)
+
+  machine = possible.first_where(state => shown_by_model(state) == shown) else never
+  size = machine.log.size
+  for i, edit entry in machine.log { entry.id = log.int_at("items.{size - 1 - i}.id") }
+  calls.count(call => call.1.status() < 300)
 }
 
 fn compare_run(field: Field, seed: Int, rounds: Int, at_once: Int) {
@@ -200,20 +226,13 @@ fn compare_run(field: Field, seed: Int, rounds: Int, at_once: Int) {
   for _ in 0..rounds {
     // The second machine is there to show that a change stays within its own log.
     index = if rng.below(5) == 0 { 1 } else { 0 }
-    requests = List.filled_by(at_once, _ => draw_request(edit rng, machines[index]))
-    calls =
-      tasks.map_index(at_once, i => (requests[i], send(field.engineer, index + 1, requests[i])))
+    requests = List.filled_by(at_once, _ => {
+      day = rng.below(days)
+      draw_request(edit rng, machines[index], day)
+    })
 
-    log = field.engineer.get("/machines/{index + 1}/log")
-    shown = shown_by_server(field.engineer, index + 1, log)
-    possible = explanations(machines[index], calls)
-    expect possible.map(machine => shown_by_model(machine)).has(shown)
-
-    machines[index] = possible.first_where(machine => shown_by_model(machine) == shown) else never
-    size = machines[index].log.size
-    for i, edit entry in machines[index].log { entry.id = log.int_at("items.{size - 1 - i}.id") }
+    saved += send_at_once(field.engineer, index + 1, edit machines[index], requests)
     check_table(field.analyst, machines)
-    saved += calls.count(call => call.1.status() < 300)
   }
 
   // A run that's nearly all refused would show little.
@@ -231,4 +250,64 @@ test "hours and ages agree with a plain model after each drawn request" (seed: F
 test "three requests at once end as they would have in some order" (seed: FewSeeds) {
   set_time_limit(5m)
   with_field(field => compare_run(field, seed, rounds: 40, at_once: 3))
+}
+
+// ## Plans
+
+// The days are often just under, exactly or just over 30 or 365 apart.
+fn draw_for_plan(edit rng: Rng, machine: Machine) -> Request {
+  is_self_read = rng.below(3) == 0
+  near = if is_self_read { machine.log.last() } else { rng.choice(machine.log) }
+  day = (near?.visit.day else 0) + [0, 1, 2, 5, 29, 30, 364, 365][rng.below(8)]
+  if is_self_read { return :self_read(draw_visit(edit rng, machine, day)) }
+  draw_request(edit rng, machine, day % 1000)
+}
+
+// Machine 1's parts are all of one variant and condition, so the table has their age.
+fn check_plan(field: Field, machine: Machine, until: Int) {
+  report = field.analyst.get("/part-types/1/survival")
+  expected = match report.text_at("summary.suggestion.verdict") {
+    "replace_at" => machine.plan(report.int_at("summary.suggestion.replace_at_hours"), "", until)
+    "fails_when_new" => machine.plan(none, "early_failures", until)
+    else => machine.plan(none, "no_suggestion", until)
+  }
+
+  reply = field.customer.get("/customers/1/service-plan?until={time.date(start_of_day(until))}")
+  var parts = columns(reply, "parts", ["id", "hours", "self_read", "hours_per_day"])
+  for i, edit row in parts {
+    due_on = time.Date.read(reply.text_at("parts.{i}.due_on")) else panic("due_on isn't a date")
+    row.add(" {time.days_between(time.date(start_of_day(0)), due_on)}")
+  }
+
+  unplanned = columns(reply, "unplanned", ["id", "hours", "self_read", "reason"])
+  expect Plan { parts, unplanned, later: reply.int_at("later") } == expected
+
+  planned = columns(reply, "parts", ["id"])
+  due = columns(field.customer.get("/customers/1/due-parts"), "parts", ["id"])
+  expect due.all(id => planned.has(id))
+}
+
+test "plans agree with the model while self-readings race with changes to the log" (
+  seed: FewSeeds,
+) {
+  set_time_limit(5m)
+  with_field(field => {
+    _ = field.analyst.patch("/part-types/1/policy", `{"min_at_risk":2,"target_survival":0.6}`)
+    _ = scenes.add_machine("M-2", scenes.add_customer("Bakery"))
+    var rng = random.new(u64(seed)), own = Machine {}, other = Machine {}, saved = 0
+    failure = Removal { day: 10, reading: 60, reason: "failure" }
+    failures: List<Request> = ["left", "right"].map(side => {
+      Request.install(Visit { day: 0, reading: 0 }, side, failure)
+    })
+
+    _ = send_at_once(field.engineer, 2, edit other, failures)
+    for _ in 0..50 {
+      requests = List.filled_by(3, _ => draw_for_plan(edit rng, own))
+      saved += send_at_once(field.engineer, 1, edit own, requests)
+      check_table(field.analyst, [own, other])
+      check_plan(field, own, until: rng.below(3000))
+    }
+
+    expect saved >= 50
+  })
 }

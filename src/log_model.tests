@@ -1,5 +1,5 @@
-// A plain model of the machines' logs and parts, written from NOTES.md. It saves no hours, checks
-// everything after each request, and uses none of the server's code.
+// A plain model of the machines' logs, parts and plans, written from NOTES.md. It saves no hours,
+// checks everything after each request, and uses none of the server's code.
 
 pub data Visit { day: Int, reading: Int, new_reading: Int? = none, uncounted_hours: Int = 0 }
 pub data Removal { day: Int, reading: Int, reason: Text }
@@ -11,11 +11,12 @@ pub type Request =
   | install(visit: Visit, position: Text, removal: Removal?)
   | remove(part_id: Int, removal: Removal)
   | withdraw_part(Int)
+  | self_read(Visit)
 
 // An entry's id is 0 until it has been read from the server.
 pub data Entry { id: Int, visit: Visit }
 pub data Part { id: Int, position: Text, from: Int, to: Int? = none, reason: Text? = none }
-pub data Machine { log: List<Entry> = [], parts: List<Part> = [] }
+pub data Machine { log: List<Entry> = [], parts: List<Part> = [], self_reading: Visit? = none }
 
 data Refused { status: Int }
 
@@ -95,6 +96,11 @@ fn Machine.apply(edit self, request: Request, new_id: Int) -> Int {
       @parts.remove(found(@parts.find_where(part => part.id == id)))
       204
     }
+    :self_read(visit) => {
+      check(@ending_with(visit) is not none)
+      @self_reading = visit
+      201
+    }
   }
 }
 
@@ -155,4 +161,45 @@ fn Machine.are_parts_possible(self) -> Bool {
   }
 
   true
+}
+
+// ## Plans
+
+// The machine as it would be if a self-reading were its latest entry, or none if it can't be.
+fn Machine.ending_with(self, visit: Visit?) -> Machine? {
+  new = try visit
+  if (try @log.last()).visit.day >= new.day { return none }
+  var longer = copy self
+  longer.add(new) catch _ { return none }
+  longer
+}
+
+pub data Plan { parts: List<Text>, unplanned: List<Text>, later: Int }
+
+// `age` is every part's replacement age. If they have none, `why_none` is the reason.
+pub fn Machine.plan(self, age: Int?, why_none: Str, until: Int) -> Plan {
+  self_read = @ending_with(@self_reading) is not none
+  seen = @ending_with(@self_reading) else self
+  var dated = List<(Int, Int, Text)>(), unplanned = List<Text>(), later = 0
+  for part in @parts.filter(part => part.to is none).sorted_by(part => part.id) {
+    days = seen.log.map(entry => entry.visit.day)
+    latest = days[days.size - 1]
+    base = days.last_where(day => day <= latest - 365) else days[0]
+    span = latest - base
+    ran = min(seen.ran(base, latest), 24 * span)
+    pace = if span < 30 { "null" } else { "{ran / span}.{(ran * 100 / span % 100).zero_pad(2)}" }
+
+    row = "{part.id} {seen.age_of(part)} {self_read}"
+    match age.map(hours => hours - seen.age_of(part)) {
+      none => unplanned.push("{row} \"{why_none}\"")
+      some(left) if left <= 0 => dated.push((latest, part.id, "{row} {pace}"))
+      some(_) if span < 30 => unplanned.push("{row} \"no_pace\"")
+      some(left) if ran > 0 and latest + left * span / ran <= until => {
+        dated.push((latest + left * span / ran, part.id, "{row} {pace}"))
+      }
+      some(_) => later += 1
+    }
+  }
+
+  Plan { parts: dated.sorted().map(((day, _, row)) => "{row} {day}"), unplanned, later }
 }
