@@ -243,20 +243,24 @@ pub fn latest_entries(viewer: Viewer) -> sql.Rows<LatestEntry> {
     select entry.machine_id, entry.at, entry.reading, entry.new_reading, entry.uncounted_hours,
       entry.machine_hours
     from {visible_machines(viewer)}
-      join {Entries.rows()} on entry.machine_id = machine.id and entry.at = machine.read_at
+      cross join lateral (
+        select * from {Entries.rows()} where entry.machine_id = machine.id
+        order by entry.at desc limit 1) entry
     """
 }
 
-// For each machine, the latest entry up to its cutoff, or else its first.
+// For each machine, the latest entry up to its cutoff, or else its first. With a plain join,
+// Postgres would read every log from end to end.
 pub fn bases(viewer: Viewer, machine_ids: [Int], cutoffs: [Moment]) -> sql.Rows<Base> {
   """
     select entry.machine_id, entry.at, entry.machine_hours
     from unnest({machine_ids}::bigint[], {cutoffs}::timestamptz[]) as wanted (machine_id, cutoff)
       join {visible_machines(viewer)} on machine.id = wanted.machine_id
-      join {Entries.rows()} on entry.machine_id = machine.id and entry.at = coalesce(
-        (select max(entry.at) from {Entries.rows()}
-          where entry.machine_id = machine.id and entry.at <= wanted.cutoff),
-        (select min(entry.at) from {Entries.rows()} where entry.machine_id = machine.id))
+      cross join lateral (
+        select * from {Entries.rows()}
+        where entry.machine_id = machine.id and entry.at <= greatest(wanted.cutoff,
+          (select min(entry.at) from {Entries.rows()} where entry.machine_id = machine.id))
+        order by entry.at desc limit 1) entry
     """
 }
 

@@ -37,8 +37,10 @@ fn add_routes(edit router: http.Router<Text>) {
   router.with(http.Options { cpu: 2s }, group => {
     reports.add_routes(edit group)
     due.add_routes(edit group)
-    plan.add_routes(edit group)
   })
+
+  // A plan's rows are longer than a due list's, so the same parts need more than the usual 256 MiB.
+  router.with(http.Options { cpu: 2s, memory: 512 << 20 }, group => plan.add_routes(edit group))
 
   // An entry that's logged years late has all of the later ones checked, and perhaps moved.
   router.with(http.Options { time_limit: 2m, cpu: 2s }, group => {

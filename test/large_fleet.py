@@ -3,7 +3,9 @@
 calculation. PARTS sets the fleet's size."""
 import collections
 import concurrent.futures
+import datetime
 import decimal
+import fractions
 import json
 import os
 import subprocess
@@ -137,13 +139,53 @@ def check_reports():
     assert len(call("GET", "/customers/1/due-parts")["parts"]) == due > 0
 
 
-def check_longest_due_list():
+def check_longest_list(path):
     """Eight people ask for every running part at once."""
     running = int(sql("select count(*) from part where removed_at is null"))
-    path = "/customers/1/due-parts?within_hours=999999"
     with concurrent.futures.ThreadPoolExecutor(8) as pool:
-        listed = pool.map(lambda _: fetch("GET", path).count(b'"hours_left"'), range(8))
+        listed = pool.map(lambda _: fetch("GET", path).count(b'"read_at"'), range(8))
     assert list(listed) == [running] * 8
+
+
+def check_plan():
+    """Every fifth machine gets a self-reading. Until then, each has run for every hour since 2000,
+    so an entry's hours are also its time."""
+    at = lambda hours: datetime.datetime(2000, 1, 1) + datetime.timedelta(hours=int(hours))
+    logs, usage = collections.defaultdict(list), {}
+    for row in sql("select machine_id, machine_hours from entry order by at").splitlines():
+        machine, hours = map(int, row.split("|"))
+        logs[machine].append(hours)
+    for machine, log in logs.items():
+        now = hours = log[-1]
+        if machine % 5 == 1:
+            now, hours = now + 3000, hours + machine % 3000
+            sent = {"at": at(now).isoformat() + "Z", "reading": hours}
+            fetch("POST", f"/machines/{machine}/self-readings", sent, is_shown=False)
+        base = max((entry for entry in log if entry <= now - 365 * 24), default=log[0])
+        usage[machine] = now, hours, fractions.Fraction(hours - base, now - base) if now - base >= 30 * 24 else None
+
+    ages = {(variant, condition): plain_age(read_lives(f"variant_id = {variant} and part.condition = '{condition}'"))
+            for variant in ["1", "2"] for condition in ["dry", "wet"]}
+    until, parts, unplanned, later = "2001-01-01", [], [], 0
+    for row in sql("select id, machine_id, variant_id, condition from part where removed_at is null").splitlines():
+        id, machine, variant, condition = row.split("|")
+        now, hours, pace = usage[int(machine)]
+        left = ages[variant, condition] - hours
+        if left <= 0:
+            parts.append((str(at(now).date()), int(id)))
+        elif pace is None:
+            unplanned.append(int(id))
+        elif (due_on := str(at(now + left / pace).date())) <= until:
+            parts.append((due_on, int(id)))
+        else:
+            later += 1
+
+    plan = call("GET", f"/customers/1/service-plan?until={until}")
+    assert [(row["due_on"], row["id"]) for row in plan["parts"]] == sorted(parts)
+    assert any(row["self_read"] and not row["is_due"] for row in plan["parts"])
+    assert [row["id"] for row in plan["unplanned"]] == sorted(unplanned) != []
+    assert plan["later"] == later > 0
+    assert plan["totals"] == [{"part_number": "SJ-40", "part_name": "Sealing jaw", "quantity": len(parts)}]
 
 
 def call_beside_other_work(method, path, body):
@@ -214,7 +256,9 @@ try:
     wait_for_server()
     fill_database()
     check_reports()
-    check_longest_due_list()
+    check_longest_list("/customers/1/due-parts?within_hours=999999")
+    check_plan()
+    check_longest_list("/customers/1/service-plan?until=9999-12-31")
     check_long_log()
     check_long_history()
 finally:
