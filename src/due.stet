@@ -82,7 +82,7 @@ pub fn load_cohorts(viewer: Viewer, running: [RunningPart]) -> Cohorts {
 // ## Each part's replacement age
 
 // All that a group's advice depends on. With no `condition`, it's the variant in all of them.
-data Group { variant_id: Int, condition: Text?, policy: Policy }
+pub data Group { variant_id: Int, condition: Text?, policy: Policy }
 
 spec fn Group.lives(self, cohorts: Cohorts) -> [Life] {
   lives_where(cohorts, cohort => {
@@ -91,7 +91,7 @@ spec fn Group.lives(self, cohorts: Cohorts) -> [Life] {
 }
 
 // Enough of the group's parts have reached the age, and one of them really failed at it.
-spec fn Group.supports(self, hours: Int, cohorts: Cohorts) -> Bool {
+pub spec fn Group.supports(self, hours: Int, cohorts: Cohorts) -> Bool {
   hours > 0
     and observed_at(@lives(cohorts), hours) >= @policy.min_at_risk
     and any part in @lives(cohorts) { part.hours == hours and part.outcome is :failed }
@@ -101,7 +101,7 @@ spec fn Group.fails_before(self, hours: Int, cohorts: Cohorts) -> Bool {
   advice.are_known_to_fail_before(@lives(cohorts), hours, @policy)
 }
 
-spec fn Group.contradicts(self, hours: Int, cohorts: Cohorts) -> Bool {
+pub spec fn Group.contradicts(self, hours: Int, cohorts: Cohorts) -> Bool {
   advice.contradict(@lives(cohorts), hours, @policy)
 }
 
@@ -130,7 +130,7 @@ fn Group.finding(self, cohorts: Cohorts) -> Finding {
   }
 }
 
-spec fn group_of(part: RunningPart, basis: Basis) -> Group {
+pub spec fn group_of(part: RunningPart, basis: Basis) -> Group {
   condition = if basis is :same_condition { some(part.condition) } else { none }
   Group { variant_id: part.variant_id, condition, policy: part.policy }
 }
@@ -143,16 +143,20 @@ spec fn suggested_for(part: RunningPart, cohorts: Cohorts) -> Limit? {
 }
 
 // A borrowed age that the part's own condition contradicts is withheld until the part reaches it.
-spec fn limit_for(part: RunningPart, cohorts: Cohorts) -> Limit? {
+pub spec fn limit_after(part: RunningPart, hours: Int, cohorts: Cohorts) -> Limit? {
   limit = try suggested_for(part, cohorts)
   is_withheld = limit.basis is :all_conditions
-    and part.age() < limit.hours
+    and hours < limit.hours
     and group_of(part, :same_condition).contradicts(limit.hours, cohorts)
   if is_withheld { none } else { some(limit) }
 }
 
+spec fn limit_for(part: RunningPart, cohorts: Cohorts) -> Limit? {
+  limit_after(part, part.age(), cohorts)
+}
+
 // The part's own condition fails when new, or contradicts its borrowed age.
-spec fn fails_early(part: RunningPart, cohorts: Cohorts) -> Bool {
+pub spec fn fails_early(part: RunningPart, cohorts: Cohorts) -> Bool {
   own = group_of(part, :same_condition)
   own.finding(cohorts).advice is :fails_when_new
     or suggested_for(part, cohorts) is some(limit)
@@ -256,7 +260,7 @@ spec fn RunningPart.age(self) -> Int {
   (@span.removed_hours else @machine_hours else 0) - @span.installed_hours
 }
 
-spec fn is_due_within(part: RunningPart, cohorts: Cohorts, hours: Int) -> Bool {
+pub spec fn is_due_within(part: RunningPart, cohorts: Cohorts, hours: Int) -> Bool {
   limit_for(part, cohorts) is some(limit) and part.age() + hours >= limit.hours
 }
 
