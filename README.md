@@ -1,6 +1,6 @@
 # Machine Part Survival Tables
 
-An HTTP service on Postgres that estimates how many operating hours machine parts last, counting those that are still running. Service engineers log installations, hour-meter readings, failures and precautionary replacements. Reliability staff get Kaplan-Meier tables, comparisons and suggested replacement ages, and customers see which of their own parts are due. NOTES.md has the rules.
+An HTTP service on Postgres that estimates how many operating hours machine parts last, counting those that are still running. Service engineers log installations, hour-meter readings, failures and precautionary replacements. Reliability staff get Kaplan-Meier tables, comparisons and suggested replacement ages, and customers see which of their own parts are due, and which will be by a date. NOTES.md has the rules.
 
 ## Running it
 It needs Postgres 14 or later, with a UTF-8 database whose `LC_CTYPE` isn't plain `C`, where Ü and ü wouldn't be one letter. `stet build` writes the program to tmp/main, and `stet release` writes one for production to out/.
@@ -28,6 +28,8 @@ The admin may do everything, so this uses one token. A sealing jaw goes in when 
     api /part-types/1/survival    # One failure, at 1,300 hours. That's too few parts for a suggestion.
     api '/part-types/1/comparison?by=supplier'
     api '/customers/1/due-parts?within_hours=500'
+    api /machines/1/self-readings '{"at": "2025-08-01T08:00:00Z", "reading": 700}'
+    api '/customers/1/service-plan?until=2025-12-31'
 
     api /accounts '{"name": "Greta", "role": "customer", "customer_id": 1}'
     api /accounts/2/token '{}'
@@ -47,6 +49,7 @@ Each request needs `Authorization: Bearer TOKEN`, apart from `GET /healthz`. The
 | `PATCH /part-types/:id/policy` | reliability | `target_survival?` (0.9 at first), `min_at_risk?` (10 at first) |
 | `POST /machines`, `PATCH /machines/:id` | engineer | `serial`, `customer_id`, `condition` |
 | `POST /machines/:id/readings` | engineer | `at`, `reading` |
+| `POST /machines/:id/self-readings` | the machine's customer, engineer | `at`, `reading`. It serves plans alone, and replaces the one before |
 | `POST /machines/:id/meter-replacements` | engineer | `at`, the old meter's `reading`, `new_reading`, and `uncounted_hours?` that the machine ran after the old one stopped |
 | `POST /machines/:id/parts` | engineer | `at`, `reading`, `position`, `variant_id`, `condition?`, and a past part's `removal?` |
 | `POST /parts/:id/removal` | engineer | `at`, `reading`, `reason` (`failure`, `precaution` or `other`). A replacement is a removal and then an installation |
@@ -57,8 +60,9 @@ Each request needs `Authorization: Bearer TOKEN`, apart from `GET /healthz`. The
 | `GET /part-types/:id/comparison` | reliability | `by` (`supplier`, `revision` or `condition`), and the same filters |
 | `GET /customers`, `/machines`, `/machines/:id` | all, a customer only their own | `customer_id?` and `serial?`, for machines |
 | `GET /customers/:id/due-parts` | all, a customer only their own | `within_hours?` also lists those that soon will be |
+| `GET /customers/:id/service-plan` | all, a customer only their own | `until`, a date such as 2025-10-28 |
 
-The survival table, the comparison and the due list refuse any other query parameter with 400. A list of `items` comes 100 at a time, and its `next` is the `after` for the next page. A write that's repeated with the same `Idempotency-Key` header is done once, except that asking for a token always makes a new one.
+The survival table, the comparison, the due list and the plan refuse any other query parameter with 400. A list of `items` comes 100 at a time, and its `next` is the `after` for the next page. A write that's repeated with the same `Idempotency-Key` header is done once, except that asking for a token always makes a new one.
 
 A table has a row for each age at which a part failed, was removed or was last seen running, with the survival and its 95% interval. A comparison has each group's failures beside those expected if all parts were alike, and the log-rank `p_value` of that group against the rest. By revision, each supplier's revisions are groups of their own, which have a `supplier` beside their `name`. Each group's suggestion has one of these verdicts:
 
@@ -71,6 +75,17 @@ A table has a row for each age at which a part failed, was removed or was last s
 
 If a part's own condition has no suggested age, the due list may borrow the one for the same supplier and revision in all conditions. It promises no hours up to a borrowed age if two parts in the part's own condition failed younger, and their table fell below the target before it. So a borrowed age can still be too late where a condition has had one failure or none.
 
+A service plan turns hours into dates. It goes on from each machine's latest entry, or a later self-reading that fits, at the pace of about the last year.
+
+| Field | What it has |
+|-|-|
+| `parts` | Those that are due, or will be by `until`. A row has the due list's fields, `due_on`, `self_read` and `hours_per_day`, which is null with no pace |
+| `unplanned` | Those that can't be dated. A row has the due list's fields from `id` to `read_at`, `self_read` and a `reason`: `early_failures`, `no_suggestion` or `no_pace` |
+| `later` | How many others are running |
+| `totals` | The `part_number`, `part_name` and `quantity` of each part type in `parts` |
+
+A plan assumes a steady pace, so its dates are off for a machine that works by the season, or has taken on another shift. It doesn't count a part's successors, so a position that needs two replacements by `until` is counted once.
+
 ## How sure it is
 **Proved,** of the calculations, for any log and any parts that they're given, whenever they return:
 - A machine's hours grow by just what each meter counted, plus the hours declared as uncounted. So they never fall, and a new meter doesn't reset them. A part's age is the difference between two of them. Adding or withdrawing a plain reading leaves the hours between the other entries as they were, and a reading before the first entry changes none of the machine's hours.
@@ -81,6 +96,10 @@ If a part's own condition has no suggested age, the due list may borrow the one 
 - The verdict is `too_few_parts` just when the group has fewer than `min_at_risk` parts, and `fails_when_new` just when it has enough and misses the target at age 0. `lasts_beyond_hours` is the last age with enough parts.
 - On a due list, each age is the one suggested for that part's own variant, in its own condition or in all of them as `basis` says, under the policy that was read with the part. At least `min_at_risk` of those parts have reached that age, and one failed at it. No age is later than one at which the table for the part's own condition has enough parts and is below the target. Each part that's due is listed once, the most overdue first, and the list's counts are right.
 - No part is listed with hours left up to an age that the parts in its own condition contradict, by the rule in NOTES.md. Only a borrowed age is withheld for that, and only until the part reaches it. A part that has reached its suggested age is listed as due.
+- A self-reading is accepted, and used for a plan, just when it's later than the latest entry and fits after it. It adds just the hours that the meter counted.
+- A pace is the hours between two points over the time between them, at most 24 a day, and there's none just when they're under 30 days apart. `hours_per_day` is that rounded down, and a part with hours left is dated on the very day that the unrounded pace uses them up. Finding the two points in the log is only tested.
+- A plan has each running part in just one of `parts`, `unplanned` and `later`, the one that NOTES.md gives, with the right hours, age and reason, and in order. `totals` counts each part in `parts` once, under its own type.
+- Given the same parts, one that's due on the due list is in every plan's `parts`. No date rests on an age that too few parts have reached, or promises hours up to one that the part's own condition contradicts.
 
 The proofs start at the rows that a query returned, and end at the record that's sent. They don't see SQL, JSON, the verdicts' names, or the handlers that pass one to the other.
 
@@ -89,15 +108,17 @@ The proofs start at the rows that a query returned, and end at the record that's
 - No second part goes into and out of a position at one moment. That's checked when a part is added, removed or put in another position, and not when only its times change, which in this server can't make a new pair.
 - A part's hours at its installation and its removal are those saved in its machine's log. A machine's hours, which give a running part its age, are those of its latest entry.
 
-The database doesn't check that an entry's saved hours follow from the readings before it. The server works those out on each change. If another program saves hours that fall, so that a part's age is negative, each report and due list that reads that part fails with 500.
+The database doesn't check that an entry's saved hours follow from the readings before it. The server works those out on each change. If another program saves hours that fall, so that a part's age is negative, each report, due list and plan that reads that part fails with 500.
 
 **Only tested:**
 - Saving the hours. Drawn runs of late entries, meter replacements, corrections, withdrawals, installations, repeats and removals are compared with a plain model, one request at a time and three at once (src/drawn_runs.tests).
+- Keeping the last accepted self-reading, and finding a machine's latest entry and base. Drawn runs in which self-readings race with changes to the log compare each plan with the same model.
+- That a self-reading changes no log, table, suggested age or due list. package.stet also keeps the functions that reach self-readings for their own route and the plan.
 - That the queries return the right parts, each once and with its own part type's policy, and that the replies are written correctly.
-- Who may see and do what. Every route but the two for tokens is tried in each role, and those two have a test of their own in each role. A customer gets the same replies with and without another customer's machine and parts, as long as the suggested age, and whether it's contradicted, stay the same, and whichever supplier their part is from. Both rest on every customer's parts, and a gap in the ids shows that other rows exist.
-- That the reports and the due list take just their own query parameters (src/inputs.tests), and the order of a comparison's groups.
+- Who may see and do what. Every route but the two for tokens is tried in each role, and those two have a test of their own in each role. A customer gets the same replies with and without another customer's machine and parts, as long as the suggested age, whether it's contradicted and whether the part's condition fails when new stay the same, and whichever supplier their part is from. Those three rest on every customer's parts, and a gap in the ids shows that other rows exist.
+- That the reports, the due list and the plan take just their own query parameters (src/inputs.tests), and the order of a comparison's groups and of a plan's totals.
 - That names which look the same are one name (src/names.tests).
 - The intervals and the log-rank test, against a published trial.
 - The built server on a large fleet, against a separate calculation (test/large_fleet.py, which slow/million_parts.sh runs at ten times the size).
 
-Tables are worked out on each request. On four cores, with a million parts of one type, a table took under a second and a due list 2 to 3 s. A due list isn't paged, and the longest that was tried had 366,000 parts. A meter replacement logged behind 175,000 later readings took 8 to 12 s, in which only that machine's other writes have to wait.
+Tables are worked out on each request. On four cores, with a million parts of one type, a table took under a second and a due list or a plan 1 to 3 s. A plan takes about 0.1 s more than a due list for each 10,000 of the customer's machines. Neither is paged, and the longest that were tried had 366,000 parts. A meter replacement logged behind 175,000 later readings took 8 to 12 s, in which only that machine's other writes have to wait.
