@@ -158,7 +158,7 @@ def check_plan():
     for machine, log in logs.items():
         now = hours = log[-1]
         if machine % 5 == 1:
-            now, hours = now + 3000, hours + machine % 3000
+            now, hours = now + 3000, hours + machine * 97 % 3000
             sent = {"at": at(now).isoformat() + "Z", "reading": hours}
             fetch("POST", f"/machines/{machine}/self-readings", sent, is_shown=False)
         base = max((entry for entry in log if entry <= now - 365 * 24), default=log[0])
