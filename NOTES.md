@@ -1,5 +1,8 @@
 # Notes
 
+## Open question
+- May a customer be told of a failure in another customer's machine? The ticket for `set_by` names the failure whoever owns it, which would show one customer another's serial, position and failure, against rule 5. The rule is kept, so a customer's `set_by` is chosen from their own machines alone, and is often null. An employee who opens the same list sees the failure, whoever owns it.
+
 ## Rules that must always hold
 1. A part that was removed while it still worked counts as observed until then, and never as a failure.
 2. A part that's still running counts in every table, for the hours that it has run.
@@ -12,6 +15,8 @@
 9. No self-reading or forecast changes a log, a table, a suggested age or a due list. Nor does a self-reading stand in the way of a change to a log.
 10. Each of a customer's running parts is in exactly one of a plan's `parts`, `unplanned` and `later`.
 11. A part that's due on the due list is in every plan's `parts`.
+12. A part that `set_by` names really failed, at just that row's `replace_at_hours`, in the group that the age came from.
+13. Which failure is named, if any, changes no row, order, age or count of a due list or a plan.
 
 ## Other rules
 - Each installation is a new part, of age 0. Used parts aren't fitted.
@@ -38,6 +43,8 @@
 - The parts of the same supplier, revision and condition, however few, contradict a borrowed age if at least two of them failed younger, and their table is below the target at some younger age. A part that's younger than a contradicted age isn't listed, whatever `within_hours` is, and counts under `without_suggestion`. Once it reaches that age, it's listed as due. The reports' suggestions aren't affected.
 - Each supplier numbers its own revisions. A comparison by revision has a group for each supplier and revision that has parts, ordered by supplier and then by revision. A `revision` filter without a `supplier` still takes that revision from every supplier.
 - Suggested ages rest on every customer's parts. A customer is shown the age, but no table and no supplier.
+- Each row in a due list's or a plan's `parts` has `set_by`, with the `id`, `machine_id`, `serial`, `position` and `failed_at` of a part that was removed for a failure at exactly `replace_at_hours`. That part has the same type, supplier and revision, and the same condition unless `basis` is `all_conditions`. Of those in machines that the caller may see, it's the one with the latest `failed_at`, and then the lowest `id`. If there's none, `set_by` is null.
+- The failure is looked up on each request, just after the age. If it's corrected or withdrawn between the two, that one reply has the old age, with another failure at that age or with null.
 - Names have 1 to 100 characters, with no space at either end. Two suppliers, conditions, part numbers, serials, positions in a machine or revisions from a supplier can't differ only in case, in how an accent is encoded, or by a no-break space, a soft hyphen or a space with no width. A supplier, condition or revision has to be given as it's listed, in a report's filter too.
 - On the survival table, the comparison, the due list and the plan, a query parameter that the route doesn't take gets 400, even if it's empty. The message names the first such one. That comes after 401 and 403, and before 404. Other routes ignore an unknown parameter. A filter or a `within_hours` that's empty is ignored.
 
