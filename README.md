@@ -84,7 +84,7 @@ A service plan turns hours into dates. It goes on from each machine's latest ent
 | `later` | How many others are running |
 | `totals` | The `part_number`, `part_name` and `quantity` of each part type in `parts` |
 
-A plan assumes a steady pace, so its dates are off for a machine that works by the season, or has taken on another shift. It doesn't count a part's successors, so a position that needs two replacements by `until` is counted once.
+A plan assumes a steady pace, so its dates are off for a machine that works by the season, or has taken on another shift. It doesn't count a part's successors, so a position that needs two replacements by `until` is counted once. It takes a stopped meter for a machine that stands still, until the meter's replacement is logged.
 
 ## How sure it is
 **Proved,** of the calculations, for any log and any parts that they're given, whenever they return:
