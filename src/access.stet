@@ -12,6 +12,7 @@ import server/row_ids
 import server/tables
 import server/verbs { NoDatabase }
 import ./due { RunningPart }
+import ./failures { FailedPart }
 import ./fleet { Observation }
 import ./self_readings { LatestEntry }
 import ./usage { Base }
@@ -319,6 +320,15 @@ pub fn visible_running_parts(viewer: Viewer) -> sql.Rows<RunningPart> {
       join {Variants.rows()} on variant.id = part.variant_id
       join {PartTypes.rows()} on part_type.id = variant.part_type_id
     where part.removed_at is null
+    """
+}
+
+pub fn visible_failed_parts(viewer: Viewer) -> sql.Rows<FailedPart> {
+  """
+    select part.id, part.machine_id, machine.serial, part.position, part.removed_at as failed_at,
+      part.variant_id, part.condition, part.removed_hours - part.installed_hours as hours
+    from {visible_machines(viewer)} join {Parts.rows()} on part.machine_id = machine.id
+    where part.removal_reason = 'failure'
     """
 }
 

@@ -7,6 +7,7 @@ import server/http
 import server/verbs { Verbs }
 import ./access { Viewer }
 import ./advice { Advice, Basis, Limit, Policy }
+import ./failures { Failure, Failures, GroupAge }
 import ./fleet { Cohorts, lives_where }
 import ./inputs
 import ./life { Life, Span }
@@ -33,7 +34,7 @@ pub data RunningPart is Row {
 }
 
 // It leaves out the supplier, which is the maker's business.
-pub data DuePart is Json {
+pub data DuePart {
   id: Int,
   machine_id: Int,
   serial: Text,
@@ -46,7 +47,10 @@ pub data DuePart is Json {
   hours_left: Int,
   is_due: Bool,
   basis: Basis,
+  set_by: Frozen<Failure>?,
 }
+
+pub DuePart is Json { writes_null = true }
 
 // The counts keep an empty list from being taken for an all-clear.
 data DueList is Json { parts: List<DuePart>, running: Int, without_suggestion: Int }
@@ -62,7 +66,9 @@ fn list_due_parts(
   within_hours = inputs.exact_query(request, query).within_hours else 0
   running = db.snapshot(tx => running_parts(edit tx, viewer, id))
   cohorts = load_cohorts(viewer, running)
-  request.compute(() => due_list(running, cohorts, within_hours))
+  guidance = request.compute(() => guidance_for(running, cohorts))
+  named = failures.load(viewer, suggested_ages(running, guidance))
+  request.compute(() => due_list(running, cohorts, guidance, named, within_hours))
 }
 
 pub fn running_parts(edit tx: Tx, viewer: Viewer, customer_id: Int) -> List<RunningPart> {
@@ -254,6 +260,22 @@ pub fn RunningPart.hours(self) -> Size {
   @span.life(@machine_hours else panic("an installation is a reading")).hours
 }
 
+// ## The failure behind an age
+
+fn RunningPart.group_age(self, limit: Limit) -> GroupAge {
+  condition = if limit.basis is :same_condition { some(@condition) } else { none }
+  GroupAge { variant_id: @variant_id, condition, hours: limit.hours }
+}
+
+pub fn suggested_ages(running: [RunningPart], guidance: [Guidance]) -> List<GroupAge> {
+  var ages = Set<GroupAge>()
+  for index, part in running {
+    if guidance[index].suggested is some(limit) { ages.add(part.group_age(limit)) }
+  }
+
+  ages.keys()
+}
+
 // ## The list
 
 spec fn RunningPart.age(self) -> Int {
@@ -273,7 +295,14 @@ spec fn DuePart.describes(self, part: RunningPart, limit: Limit) -> Bool {
 }
 
 // Lists the parts that are due within so many running hours, the most overdue first.
-fn due_list(running: [RunningPart], cohorts: Cohorts, within_hours: Size) -> DueList {
+fn due_list(
+  running: [RunningPart],
+  cohorts: Cohorts,
+  guidance: [Guidance],
+  named: Failures,
+  within_hours: Size,
+) -> DueList {
+  proved require guidance == guidance_for(running, cohorts)
   claim every row in result.parts {
     any part in running {
       limit_for(part, cohorts) is some(limit) and row.describes(part, limit)
@@ -324,11 +353,10 @@ fn due_list(running: [RunningPart], cohorts: Cohorts, within_hours: Size) -> Due
   claim result.running == running.size
   claim result.without_suggestion == running.count(part => limit_for(part, cohorts) is none)
 
-  guidance = guidance_for(running, cohorts)
   var parts = List<DuePart>(), without_suggestion = 0
   for index, part in running {
     if guidance[index].limit_at(part.hours()) is some(limit) {
-      row = due_part(part, limit)
+      row = due_part(part, limit, named)
       if row.hours_left <= within_hours { parts.push(row) }
     } else {
       without_suggestion += 1
@@ -339,7 +367,7 @@ fn due_list(running: [RunningPart], cohorts: Cohorts, within_hours: Size) -> Due
   DueList { parts, running: running.size, without_suggestion }
 }
 
-pub fn due_part(part: RunningPart, limit: Limit) -> DuePart {
+pub fn due_part(part: RunningPart, limit: Limit, named: Failures) -> DuePart {
   hours = part.hours()
   DuePart {
     id: part.id,
@@ -354,5 +382,6 @@ pub fn due_part(part: RunningPart, limit: Limit) -> DuePart {
     hours_left: limit.hours - hours,
     is_due: hours >= limit.hours,
     basis: limit.basis,
+    set_by: named.get(part.group_age(limit)),
   }
 }

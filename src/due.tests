@@ -184,7 +184,9 @@ test "each part on one list takes its age from its own variant, under its own ty
     expect field.customer.get(path).body
       == `{"parts":[{"id":3,"machine_id":1,"serial":"M-1","position":"knife","part_number":"K-1",`
         + `"part_name":"Knife","hours":450,"read_at":"2020-02-20T00:00:00.000Z",`
-        + `"replace_at_hours":310,"hours_left":-140,"is_due":true,"basis":"same_condition"}],`
+        + `"replace_at_hours":310,"hours_left":-140,"is_due":true,"basis":"same_condition",`
+        + `"set_by":{"id":9,"machine_id":1,"serial":"M-1","position":"knife 3",`
+        + `"failed_at":"2020-02-01T00:00:00.000Z"}}],`
         + `"running":3,"without_suggestion":2}`
   })
 }

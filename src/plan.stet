@@ -7,6 +7,7 @@ import server/http
 import server/verbs { Verbs }
 import ./access { Viewer }
 import ./due { DuePart, Guidance, RunningPart }
+import ./failures { Failures }
 import ./fleet { Cohorts }
 import ./inputs
 import ./pace { HoursPerDay }
@@ -56,7 +57,9 @@ fn show_plan(viewer: Viewer, request: http.Request, id: Int, query: http.Later<H
   })
 
   cohorts = due.load_cohorts(viewer, running)
-  request.compute(() => service_plan(running, usages, cohorts, until))
+  guidance = request.compute(() => due.guidance_for(running, cohorts))
+  named = failures.load(viewer, due.suggested_ages(running, guidance))
+  request.compute(() => service_plan(running, usages, cohorts, guidance, named, until))
 }
 
 // ## One part
@@ -71,7 +74,13 @@ fn at_latest_point(logged: RunningPart, machine: Usage) -> RunningPart {
   }
 }
 
-fn place(logged: RunningPart, guidance: Guidance, machine: Usage, until: Date) -> Placement {
+fn place(
+  logged: RunningPart,
+  guidance: Guidance,
+  named: Failures,
+  machine: Usage,
+  until: Date,
+) -> Placement {
   part = at_latest_point(logged, machine)
   limit = guidance.limit_at(part.hours()) else {
     reason: Reason = if guidance.fails_early { :early_failures } else { :no_suggestion }
@@ -87,7 +96,7 @@ fn place(logged: RunningPart, guidance: Guidance, machine: Usage, until: Date) -
   }
 
   :planned(Planned {
-    part: Flat(due.due_part(part, limit)),
+    part: Flat(due.due_part(part, limit, named)),
     due_on,
     self_read: machine.latest.self_read,
     hours_per_day: machine.pace?.hours_per_day(),
@@ -181,7 +190,16 @@ spec fn Unplanned.explains(
 
 // ## The plan
 
-fn service_plan(running: [RunningPart], usages: Usages, cohorts: Cohorts, until: Date) -> Plan {
+fn service_plan(
+  running: [RunningPart],
+  usages: Usages,
+  cohorts: Cohorts,
+  guidance: [Guidance],
+  named: Failures,
+  until: Date,
+) -> Plan {
+  proved require guidance == due.guidance_for(running, cohorts)
+
   // Each part is in its own section, once, and in no other.
   claim result.parts.size + result.unplanned.size + result.later == running.size
   claim every id: Int {
@@ -225,7 +243,6 @@ fn service_plan(running: [RunningPart], usages: Usages, cohorts: Cohorts, until:
   claim every i in 1..result.unplanned.size { result.unplanned[i - 1].id <= result.unplanned[i].id }
   claim result.totals == totals_of(result.parts)
 
-  guidance = due.guidance_for(running, cohorts)
   var parts = List<Planned>(), unplanned = List<Unplanned>(), later = 0
   for index, part in running {
     invariant every id: Int {
@@ -253,7 +270,7 @@ fn service_plan(running: [RunningPart], usages: Usages, cohorts: Cohorts, until:
     }
 
     machine = usages.get(part.machine_id) else panic("an installation is a reading")
-    match place(part, guidance[index], machine, until) {
+    match place(part, guidance[index], named, machine, until) {
       :planned(row) => parts.push(row)
       :unplanned(row) => unplanned.push(row)
       :later => later += 1

@@ -1,17 +1,12 @@
 import keys
 import server/scenarios { Reply }
 import ./scenes {
-  Field, add_customer, add_machine, add_past_part, add_user, admin, install_part, log_reading,
+  Field, add_customer, add_machine, add_past_part, add_user, admin, install_part, log_reading, on,
   replace_meter, send_self_reading, with_field,
 }
 
 with scenarios
 with keys.Keys, keys.KeyChecks = scenes.test_keys()
-
-// The scenes count days from the start of 2020.
-fn on(date: Str) -> Int {
-  time.days_between(time.date(scenes.start_of_day(0)), Date.read(date) else panic("that's a date"))
-}
 
 // Another customer's jaws of variant 1 fail at this age.
 fn log_failures(count: Int, hours: Int, condition: Str) {
@@ -53,7 +48,7 @@ test "a part is in the plans that reach the day on which it falls due" {
       == `{"parts":[{"id":11,"machine_id":1,"serial":"M-1","position":"jaw","part_number":"SJ-40",`
         + `"part_name":"Sealing jaw","hours":1000,"read_at":"2025-04-11T00:00:00.000Z",`
         + `"replace_at_hours":3000,"hours_left":2000,"is_due":false,"basis":"same_condition",`
-        + `"due_on":"2025-10-28","self_read":false,"hours_per_day":10.00}],`
+        + `"set_by":null,"due_on":"2025-10-28","self_read":false,"hours_per_day":10.00}],`
         + `"unplanned":[],"later":0,`
         + `"totals":[{"part_number":"SJ-40","part_name":"Sealing jaw","quantity":1}]}`
     expect plan_until(field, "2025-10-27").body
@@ -184,7 +179,11 @@ test "a plan needs a date, and a customer sees only their own" {
     }
 
     for client in [field.engineer, field.analyst, admin()] {
-      expect client.get("{path}?until=2025-10-28").body == plan_until(field, "2025-10-28").body
+      // Only employees are told of the failure, which was in another customer's machine.
+      reply = client.get("{path}?until=2025-10-28")
+      expect reply.text_at("parts.0.set_by.serial") == "dry line"
+      expect reply.body.replace(reply.json_at("parts.0.set_by"), "null")
+        == plan_until(field, "2025-10-28").body
       expect client.get("/customers/2/service-plan?until=2025-10-28").int_at("parts.size") == 0
       expect client.get("/customers/3/service-plan?until=2025-10-28").status() == 404
     }

@@ -2,6 +2,7 @@
 // and clock. The clock starts on 2027-03-01, just after 09:00 UTC.
 import json
 import keys { FakeKeys }
+import time { Date }
 import server/db { Schema }
 import server/scenarios { Reply, TestClient, as_user }
 import server/test_db
@@ -73,6 +74,11 @@ pub fn add_machine(serial: Str, customer_id: Int = 1, condition: Str = "dry") ->
 }
 
 pub fn start_of_day(day: Int) -> Moment { Moment.from_seconds(1_577_836_800 + day * 86_400) }
+
+// The scenes count days from the start of 2020.
+pub fn on(date: Str) -> Int {
+  time.days_between(time.date(start_of_day(0)), Date.read(date) else panic("that's a date"))
+}
 
 // Begins the body of something that happened `day` days after the start of 2020.
 pub fn on_day(day: Int, reading: Int) -> json.Writer {

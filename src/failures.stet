@@ -1,0 +1,53 @@
+// Names the failure that set a replacement age.
+import sql { Row }
+import server/db
+import ./access { Viewer }
+
+pub data Failure is Row {
+  id: Int,
+  machine_id: Int,
+  serial: Text,
+  position: Text,
+  failed_at: Moment,
+}
+
+pub data FailedPart is Row { failure: Failure, variant_id: Int, condition: Text, hours: Int }
+
+// An age in one group. With no `condition`, that's the variant in all of them.
+pub data GroupAge { variant_id: Int, condition: Text?, hours: Int }
+
+// Each is shared by all the rows that name it.
+pub type Failures = Map<GroupAge, Frozen<Failure>>
+
+// The choice is among the failures that the viewer may see, so it says nothing about the others.
+pub fn load(viewer: Viewer, wanted: [GroupAge]) -> Failures {
+  (variant_ids, ages) = (wanted.map(age => age.variant_id), wanted.map(age => age.hours))
+  var named = Failures()
+  db.each_batch<FailedPart>(
+    """
+      select * from {access.visible_failed_parts(viewer)}
+      where (variant_id, hours) in (select * from unnest({variant_ids}::bigint[], {ages}::bigint[]))
+      """,
+    batch => add_parts(edit named, batch),
+  )
+
+  named
+}
+
+fn add_parts(edit named: Failures, parts: [FailedPart]) {
+  for part in parts {
+    own = GroupAge { variant_id: part.variant_id, condition: part.condition, hours: part.hours }
+    offer(edit named, own, part.failure)
+    offer(edit named, GroupAge { ..own, condition: none }, part.failure)
+  }
+}
+
+fn offer(edit named: Failures, age: GroupAge, new: Failure) {
+  if named.get(age) is some(kept) {
+    if kept.failed_at > new.failed_at or kept.failed_at == new.failed_at and kept.id <= new.id {
+      return
+    }
+  }
+
+  named[age] = Frozen.of(new)
+}
