@@ -22,11 +22,14 @@ pub type Failures = Map<GroupAge, Frozen<Failure>>
 // The choice is among the failures that the viewer may see, so it says nothing about the others.
 pub fn load(viewer: Viewer, wanted: [GroupAge]) -> Failures {
   (variant_ids, ages) = (wanted.map(age => age.variant_id), wanted.map(age => age.hours))
+
+  // Without the first condition, Postgres would read every part to find a rare variant's.
   var named = Failures()
   db.each_batch<FailedPart>(
     """
       select * from {access.visible_failed_parts(viewer)}
-      where (variant_id, hours) in (select * from unnest({variant_ids}::bigint[], {ages}::bigint[]))
+      where variant_id = any({variant_ids})
+        and (variant_id, hours) in (select * from unnest({variant_ids}::bigint[], {ages}::bigint[]))
       """,
     batch => add_parts(edit named, batch),
   )

@@ -34,13 +34,12 @@ fn add_routes(edit router: http.Router<Text>) {
   self_readings.add_routes(edit router)
 
   // Reading the rows of a long list, or writing it out, can pass the usual 250 ms in one stretch.
-  router.with(http.Options { cpu: 2s }, group => {
-    reports.add_routes(edit group)
-    due.add_routes(edit group)
-  })
+  router.with(http.Options { cpu: 2s }, group => reports.add_routes(edit group))
 
-  // A plan's rows are longer than a due list's, so the same parts need more than the usual 256 MiB.
-  router.with(http.Options { cpu: 2s, memory: 512 << 20 }, group => plan.add_routes(edit group))
+  // These aren't paged, and each row repeats its `set_by`, which long names can take to 900 bytes.
+  // A plan's rows are longer than a due list's.
+  router.with(http.Options { cpu: 2s, memory: 768 << 20 }, group => due.add_routes(edit group))
+  router.with(http.Options { cpu: 2s, memory: 1536 << 20 }, group => plan.add_routes(edit group))
 
   // An entry that's logged years late has all of the later ones checked, and perhaps moved.
   router.with(http.Options { time_limit: 2m, cpu: 2s }, group => {

@@ -139,6 +139,29 @@ def check_reports():
     assert len(call("GET", "/customers/1/due-parts")["parts"]) == due > 0
 
 
+def check_set_by(path):
+    """The failures that should be named get the longest names, which every row then repeats."""
+    expected = {}
+    for variant in [1, 2]:
+        for condition in ["dry", "wet"]:
+            group = f"variant_id = {variant} and part.condition = '{condition}'"
+            tied = json.loads(sql(f"""
+              select json_agg(failed) from (
+                select id, machine_id, to_char(removed_at at time zone 'UTC', 'YYYY-MM-DD"T"HH24:MI:SS.MS"Z"') as failed_at
+                from part where {group} and removal_reason = 'failure'
+                  and removed_hours - installed_hours = {plain_age(read_lives(group))}) failed"""))
+            part = max(tied, key=lambda part: (part["failed_at"], -part["id"]))
+            part["serial"], part["position"] = (str(part[id]).ljust(100, "\N{WRENCH}") for id in ["machine_id", "id"])
+            fetch("PATCH", f"/machines/{part['machine_id']}", {"serial": part["serial"]}, is_shown=False)
+            sql(f"update part set position = '{part['position']}' where id = {part['id']}")
+            expected |= {int(id): part for id in sql(f"select id from part where {group}").split()}
+
+    rows = call("GET", path)["parts"]
+    assert rows != []
+    for row in rows:
+        assert row["set_by"] == expected[row["id"]], row
+
+
 def check_longest_list(path):
     """Eight people ask for every running part at once."""
     running = int(sql("select count(*) from part where removed_at is null"))
@@ -256,8 +279,10 @@ try:
     wait_for_server()
     fill_database()
     check_reports()
+    check_set_by("/customers/1/due-parts")
     check_longest_list("/customers/1/due-parts?within_hours=999999")
     check_plan()
+    check_set_by("/customers/1/service-plan?until=2001-01-01")
     check_longest_list("/customers/1/service-plan?until=9999-12-31")
     check_long_log()
     check_long_history()
