@@ -1,4 +1,7 @@
+import json
 import keys
+import random { Rng }
+import tasks
 import server/scenarios { Reply, TestClient }
 import ./scenes {
   Field, add_customer, add_machine, add_past_part, admin, install_part, log_reading, on, on_day,
@@ -41,11 +44,14 @@ fn with_failure(scene: fn(Field)) {
   })
 }
 
+fn set_by(reply: Reply, row: Int, name: Str) -> Text {
+  path = "parts.{row}.set_by"
+  if reply.json_at(path) == "null" { "null" } else { reply.text_at("{path}.{name}") }
+}
+
 fn ages_and_serials(reply: Reply) -> Text {
   rows = List.filled_by(reply.int_at("parts.size"), i => {
-    is_named = reply.json_at("parts.{i}.set_by") != "null"
-    serial = if is_named { reply.text_at("parts.{i}.set_by.serial") } else { "null" }
-    "{reply.int_at("parts.{i}.replace_at_hours")} {serial}"
+    "{reply.int_at("parts.{i}.replace_at_hours")} {set_by(reply, i, "serial")}"
   })
 
   rows.join(", ")
@@ -171,5 +177,88 @@ test "another customer's later failure doesn't displace a customer's own" {
     _ = log_jaw(add_machine("M-3", add_customer("Bakery")), "2025-07-01")
     expect [due_list, plan].map(path => field.customer.get(path).body) == before
     expect named_for(field.engineer) == "3000 M-3"
+  })
+}
+
+// ## Races and drawn fleets
+
+test "a reply that races with a correction never names a failure at another age" {
+  with_failure(field => {
+    ann = field.engineer
+    entry = ann.get("/machines/2/log").int_at("items.0.id")
+    var seen = Set<Text>()
+    for round in 0..60 {
+      (date, hours) = if round % 2 == 0 { ("2025-06-02", 2900) } else { ("2025-06-01", 3000) }
+      correction = on_day(on(date), hours).put("id", entry).finish()
+      replies = tasks.map_index(3, i => {
+        if i == 0 {
+          return ann.patch("/machines/2/log", `{"entries":[` + correction + "]}")
+        }
+
+        scenarios.wait(100us * round)
+        ann.get([due_list, plan][i - 1])
+      })
+
+      expect replies[0].status() == 200
+      for reply in replies[1..] {
+        seen.add("{reply.int_at("parts.0.replace_at_hours")} {set_by(reply, 0, "failed_at")}")
+      }
+    }
+
+    // It's null when the correction comes between reading the age and looking for its failure.
+    expect seen == Set.of<Text>([
+      "3000 2025-06-01T00:00:00.000Z",
+      "2900 2025-06-02T00:00:00.000Z",
+      "3000 null",
+      "2900 null",
+    ])
+  })
+}
+
+data Jaw { id: Int, customer: Int, variant: Int, condition: Text, hours: Int, failed_on: Int? }
+
+// There are few ages and days, so that many parts tie. No part's age is its machine's hours.
+fn draw_fleet(edit rng: Rng) -> List<Jaw> {
+  var jaws = List<Jaw>()
+  for n in 0..40 {
+    (customer, variant) = (1 + rng.below(2), 1 + rng.below(3))
+    condition = if rng.below(4) == 0 { "wet" } else { "dry" }
+    (start, day, hours) = (100 + 100 * rng.below(2), 50 + rng.below(3), 100 + 100 * rng.below(3))
+    machine = add_machine("L-{n}", customer, condition)
+    id = install_part(admin(), 0, start, "jaw", variant, machine).int_at("id")
+    _ = log_reading(admin(), day, start + hours, machine)
+    end = ["running", "running", "failure", "failure", "failure", "precaution"][rng.below(6)]
+    if end != "running" { _ = scenes.remove_part(admin(), id, day, start + hours, end) }
+    failed_on = if end == "failure" { some(day) } else { none }
+    jaws.push(Jaw { id, customer, variant, condition, hours, failed_on })
+  }
+
+  jaws
+}
+
+test "each row of a drawn fleet names the failure that a plain search finds" {
+  var rng = random.new(u64(each(0..12)))
+  with_field(field => {
+    _ = add_customer("Bakery")
+    _ = field.analyst.patch("/part-types/1/policy", `{"min_at_risk":3,"target_survival":0.8}`)
+    jaws = draw_fleet(edit rng)
+    for (client, seen) in [
+      (field.engineer, jaws),
+      (field.customer, jaws.filter(jaw => jaw.customer == 1)),
+    ] {
+      for reply in [client.get("{due_list}?within_hours=300"), client.get(plan)] {
+        expect reply.int_at("parts.size") > 0
+        for i in 0..reply.int_at("parts.size") {
+          own = jaws[reply.int_at("parts.{i}.id") - 1]
+          age = reply.int_at("parts.{i}.replace_at_hours")
+          is_borrowed = reply.text_at("parts.{i}.basis") == "all_conditions"
+          ranks = seen
+            .filter(jaw => jaw.variant == own.variant and jaw.hours == age)
+            .filter(jaw => is_borrowed or jaw.condition == own.condition)
+            .filter_map(jaw => jaw.failed_on.map(day => (-day, jaw.id)))
+          expect set_by(reply, i, "id") == json.encode(ranks.min().map(rank => rank.1))
+        }
+      }
+    }
   })
 }

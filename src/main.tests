@@ -107,12 +107,13 @@ test "a customer learns nothing of another's machines and parts, beyond the sugg
     _ = worlds.secretly(owner: bo, outsiders: [cy, anonymous()], () => {
       machine = scenes.add_machine("Secret-3", 2)
       _ = install_part(admin(), 0, 0, position: "secret belt", variant: 2, machine: machine)
-      _ = add_past_part(admin(), (0, 0), (100, 700), position: "secret jaw", machine: machine)
+      _ = add_past_part(admin(), (0, 0), (120, 700), position: "secret jaw", machine: machine)
+      _ = add_past_part(admin(), (0, 0), (101, 500), position: "secret tie", machine: machine)
       install_part(admin(), 0, 0, position: "secret knife", machine: machine)
     })
 
     for outsider in [cy, anonymous()] {
-      for machine in 1..=3 { _ = scenes.send_self_reading(outsider, 110, 950, machine) }
+      for machine in 1..=3 { _ = scenes.send_self_reading(outsider, 130, 950, machine) }
     }
 
     worlds.also_get(["/machines?limit=1", "/customers?limit=1", "/machines?serial=Secret-3"])
