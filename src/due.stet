@@ -47,10 +47,20 @@ pub data DuePart {
   hours_left: Int,
   is_due: Bool,
   basis: Basis,
-  set_by: Frozen<Failure>?,
+  source: GroupAge?,  // Every row has one, but a field that JSON skips must be optional.
+  set_by: Frozen<Failure>? = none,  // It's looked up by `source`, once the rows are known.
 }
 
-pub DuePart is Json { writes_null = true }
+pub DuePart is Json {
+  writes_null = true
+  skip source
+}
+
+pub fn DuePart.group_age(self) -> read GroupAge {
+  @source else panic("due_part gives every row one")
+}
+
+pub fn DuePart.name_failure(edit self, named: Failures) { @set_by = named.get(@group_age()) }
 
 // The counts keep an empty list from being taken for an all-clear.
 data DueList is Json { parts: List<DuePart>, running: Int, without_suggestion: Int }
@@ -66,9 +76,10 @@ fn list_due_parts(
   within_hours = inputs.exact_query(request, query).within_hours else 0
   running = db.snapshot(tx => running_parts(edit tx, viewer, id))
   cohorts = load_cohorts(viewer, running)
-  guidance = request.compute(() => guidance_for(running, cohorts))
-  named = failures.load(viewer, suggested_ages(running, guidance))
-  request.compute(() => due_list(running, cohorts, guidance, named, within_hours))
+  var list = request.compute(() => due_list(running, cohorts, within_hours))
+  named = failures.load(viewer, Set.of(list.parts.map(row => row.group_age())))
+  for edit row in list.parts { row.name_failure(named) }
+  list
 }
 
 pub fn running_parts(edit tx: Tx, viewer: Viewer, customer_id: Int) -> List<RunningPart> {
@@ -260,22 +271,6 @@ pub fn RunningPart.hours(self) -> Size {
   @span.life(@machine_hours else panic("an installation is a reading")).hours
 }
 
-// ## The failure behind an age
-
-fn RunningPart.group_age(self, limit: Limit) -> GroupAge {
-  condition = if limit.basis is :same_condition { some(@condition) } else { none }
-  GroupAge { variant_id: @variant_id, condition, hours: limit.hours }
-}
-
-pub fn suggested_ages(running: [RunningPart], guidance: [Guidance]) -> List<GroupAge> {
-  var ages = Set<GroupAge>()
-  for index, part in running {
-    if guidance[index].suggested is some(limit) { ages.add(part.group_age(limit)) }
-  }
-
-  ages.keys()
-}
-
 // ## The list
 
 spec fn RunningPart.age(self) -> Int {
@@ -295,14 +290,7 @@ spec fn DuePart.describes(self, part: RunningPart, limit: Limit) -> Bool {
 }
 
 // Lists the parts that are due within so many running hours, the most overdue first.
-fn due_list(
-  running: [RunningPart],
-  cohorts: Cohorts,
-  guidance: [Guidance],
-  named: Failures,
-  within_hours: Size,
-) -> DueList {
-  proved require guidance == guidance_for(running, cohorts)
+fn due_list(running: [RunningPart], cohorts: Cohorts, within_hours: Size) -> DueList {
   claim every row in result.parts {
     any part in running {
       limit_for(part, cohorts) is some(limit) and row.describes(part, limit)
@@ -353,10 +341,11 @@ fn due_list(
   claim result.running == running.size
   claim result.without_suggestion == running.count(part => limit_for(part, cohorts) is none)
 
+  guidance = guidance_for(running, cohorts)
   var parts = List<DuePart>(), without_suggestion = 0
   for index, part in running {
     if guidance[index].limit_at(part.hours()) is some(limit) {
-      row = due_part(part, limit, named)
+      row = due_part(part, limit)
       if row.hours_left <= within_hours { parts.push(row) }
     } else {
       without_suggestion += 1
@@ -367,8 +356,9 @@ fn due_list(
   DueList { parts, running: running.size, without_suggestion }
 }
 
-pub fn due_part(part: RunningPart, limit: Limit, named: Failures) -> DuePart {
+pub fn due_part(part: RunningPart, limit: Limit) -> DuePart {
   hours = part.hours()
+  condition = if limit.basis is :same_condition { some(part.condition) } else { none }
   DuePart {
     id: part.id,
     machine_id: part.machine_id,
@@ -382,6 +372,6 @@ pub fn due_part(part: RunningPart, limit: Limit, named: Failures) -> DuePart {
     hours_left: limit.hours - hours,
     is_due: hours >= limit.hours,
     basis: limit.basis,
-    set_by: named.get(part.group_age(limit)),
+    source: GroupAge { variant_id: part.variant_id, condition, hours: limit.hours },
   }
 }

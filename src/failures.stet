@@ -20,7 +20,7 @@ pub data GroupAge { variant_id: Int, condition: Text?, hours: Int }
 pub type Failures = Map<GroupAge, Frozen<Failure>>
 
 // The choice is among the failures that the viewer may see, so it says nothing about the others.
-pub fn load(viewer: Viewer, wanted: [GroupAge]) -> Failures {
+pub fn load(viewer: Viewer, wanted: Set<GroupAge>) -> Failures {
   (variant_ids, ages) = (wanted.map(age => age.variant_id), wanted.map(age => age.hours))
 
   // Without the first condition, Postgres would read every part to find a rare variant's.

@@ -7,7 +7,7 @@ import server/http
 import server/verbs { Verbs }
 import ./access { Viewer }
 import ./due { DuePart, Guidance, RunningPart }
-import ./failures { Failures }
+import ./failures
 import ./fleet { Cohorts }
 import ./inputs
 import ./pace { HoursPerDay }
@@ -57,9 +57,10 @@ fn show_plan(viewer: Viewer, request: http.Request, id: Int, query: http.Later<H
   })
 
   cohorts = due.load_cohorts(viewer, running)
-  guidance = request.compute(() => due.guidance_for(running, cohorts))
-  named = failures.load(viewer, due.suggested_ages(running, guidance))
-  request.compute(() => service_plan(running, usages, cohorts, guidance, named, until))
+  var plan = request.compute(() => service_plan(running, usages, cohorts, until))
+  named = failures.load(viewer, Set.of(plan.parts.map(row => row.part.value.group_age())))
+  for edit row in plan.parts { row.part.value.name_failure(named) }
+  plan
 }
 
 // ## One part
@@ -74,13 +75,7 @@ fn at_latest_point(logged: RunningPart, machine: Usage) -> RunningPart {
   }
 }
 
-fn place(
-  logged: RunningPart,
-  guidance: Guidance,
-  named: Failures,
-  machine: Usage,
-  until: Date,
-) -> Placement {
+fn place(logged: RunningPart, guidance: Guidance, machine: Usage, until: Date) -> Placement {
   part = at_latest_point(logged, machine)
   limit = guidance.limit_at(part.hours()) else {
     reason: Reason = if guidance.fails_early { :early_failures } else { :no_suggestion }
@@ -96,7 +91,7 @@ fn place(
   }
 
   :planned(Planned {
-    part: Flat(due.due_part(part, limit, named)),
+    part: Flat(due.due_part(part, limit)),
     due_on,
     self_read: machine.latest.self_read,
     hours_per_day: machine.pace?.hours_per_day(),
@@ -190,16 +185,7 @@ spec fn Unplanned.explains(
 
 // ## The plan
 
-fn service_plan(
-  running: [RunningPart],
-  usages: Usages,
-  cohorts: Cohorts,
-  guidance: [Guidance],
-  named: Failures,
-  until: Date,
-) -> Plan {
-  proved require guidance == due.guidance_for(running, cohorts)
-
+fn service_plan(running: [RunningPart], usages: Usages, cohorts: Cohorts, until: Date) -> Plan {
   // Each part is in its own section, once, and in no other.
   claim result.parts.size + result.unplanned.size + result.later == running.size
   claim every id: Int {
@@ -243,6 +229,7 @@ fn service_plan(
   claim every i in 1..result.unplanned.size { result.unplanned[i - 1].id <= result.unplanned[i].id }
   claim result.totals == totals_of(result.parts)
 
+  guidance = due.guidance_for(running, cohorts)
   var parts = List<Planned>(), unplanned = List<Unplanned>(), later = 0
   for index, part in running {
     invariant every id: Int {
@@ -270,7 +257,7 @@ fn service_plan(
     }
 
     machine = usages.get(part.machine_id) else panic("an installation is a reading")
-    match place(part, guidance[index], named, machine, until) {
+    match place(part, guidance[index], machine, until) {
       :planned(row) => parts.push(row)
       :unplanned(row) => unplanned.push(row)
       :later => later += 1
