@@ -60,7 +60,12 @@ pub fn DuePart.group_age(self) -> read GroupAge {
   @source else panic("due_part gives every row one")
 }
 
-pub fn DuePart.name_failure(edit self, named: Failures) { @set_by = named.get(@group_age()) }
+pub fn DuePart.name_failure(edit self, named: Failures) {
+  claim @source is some(age) and @set_by == named.get(age)
+  claim identical(self, DuePart { ..old self, set_by: @set_by })
+
+  @set_by = named.get(@group_age())
+}
 
 // The counts keep an empty list from being taken for an all-clear.
 data DueList is Json { parts: List<DuePart>, running: Int, without_suggestion: Int }
@@ -287,6 +292,15 @@ spec fn DuePart.describes(self, part: RunningPart, limit: Limit) -> Bool {
     and (@hours, @replace_at_hours, @basis) == (part.age(), limit.hours, limit.basis)
     and @hours_left == limit.hours - part.age()
     and @is_due == (part.age() >= limit.hours)
+    and @has_own_source(part)
+}
+
+// Its failure will be sought at the row's own age, in the group that the age came from.
+pub spec fn DuePart.has_own_source(self, part: RunningPart) -> Bool {
+  group = group_of(part, @basis)
+  @source is some(age)
+    and (age.variant_id, age.condition, age.hours)
+      == (group.variant_id, group.condition, @replace_at_hours)
 }
 
 // Lists the parts that are due within so many running hours, the most overdue first.

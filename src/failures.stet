@@ -37,7 +37,39 @@ pub fn load(viewer: Viewer, wanted: Set<GroupAge>) -> Failures {
   named
 }
 
+spec fn FailedPart.is_at(self, age: GroupAge) -> Bool {
+  (@variant_id, @hours) == (age.variant_id, age.hours)
+    and if age.condition is some(name) { @condition == name }
+}
+
+// It's the later failure, or as late with no higher an id.
+spec fn Failure.prevails_over(self, other: Failure) -> Bool {
+  @failed_at >= other.failed_at and if @failed_at == other.failed_at { @id <= other.id }
+}
+
 fn add_parts(edit named: Failures, parts: [FailedPart]) {
+  // No part is named for an age that it didn't fail at, or for a group that it isn't in.
+  claim every age: GroupAge {
+    named.get(age) == (old named).get(age)
+      or named.get(age) is some(kept)
+        and any part in parts { part.is_at(age) and part.failure == kept.value }
+  }
+
+  // None is passed over for an earlier failure or a higher id, whichever batch it came in.
+  claim every age: GroupAge {
+    every part in parts {
+      if part.is_at(age) {
+        named.get(age) is some(kept) and kept.value.prevails_over(part.failure)
+      }
+    }
+  }
+
+  claim every age: GroupAge {
+    if (old named).get(age) is some(before) {
+      named.get(age) is some(kept) and kept.value.prevails_over(before.value)
+    }
+  }
+
   for part in parts {
     own = GroupAge { variant_id: part.variant_id, condition: part.condition, hours: part.hours }
     offer(edit named, own, part.failure)

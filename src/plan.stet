@@ -146,6 +146,7 @@ spec fn Planned.describes(self, part: RunningPart, usages: Usages, cohorts: Coho
     and (row.hours, row.replace_at_hours, row.basis) == (age, limit.hours, limit.basis)
     and row.hours_left == limit.hours - age
     and row.is_due == (age >= limit.hours)
+    and row.has_own_source(part)
     and @is_dated_by(machine)
 }
 
