@@ -75,6 +75,8 @@ A table has a row for each age at which a part failed, was removed or was last s
 
 If a part's own condition has no suggested age, the due list may borrow the one for the same supplier and revision in all conditions. It promises no hours up to a borrowed age if two parts in the part's own condition failed younger, and their table fell below the target before it. So a borrowed age can still be too late where a condition has had one failure or none.
 
+Each row's `set_by` names the failure that set its age, by the failed part's `id`, `machine_id`, `serial`, `position` and `failed_at`. Employees are told of it whoever owns the machine. A customer is only told of a failure in one of their own, and gets null if none of those failed at that age.
+
 A service plan turns hours into dates. It goes on from each machine's latest entry, or a later self-reading that fits, at the pace of about the last year.
 
 | Field | What it has |
@@ -96,6 +98,7 @@ A plan assumes a steady pace, so its dates are off for a machine that works by t
 - The verdict is `too_few_parts` just when the group has fewer than `min_at_risk` parts, and `fails_when_new` just when it has enough and misses the target at age 0. `lasts_beyond_hours` is the last age with enough parts.
 - On a due list, each age is the one suggested for that part's own variant, in its own condition or in all of them as `basis` says, under the policy that was read with the part. At least `min_at_risk` of those parts have reached that age, and one failed at it. No age is later than one at which the table for the part's own condition has enough parts and is below the target. Each part that's due is listed once, the most overdue first, and the list's counts are right.
 - No part is listed with hours left up to an age that the parts in its own condition contradict, by the rule in NOTES.md. Only a borrowed age is withheld for that, and only until the part reaches it. A part that has reached its suggested age is listed as due.
+- Each row of a due list or a plan takes its `set_by` from the failures at its own age, in the group that the age came from. Of the failed parts that were read, that's the one of that age and group that failed last, and then the one with the lowest id. Naming it changes nothing else in the row. Reading just the parts that failed, and that the caller may see, is only tested.
 - A self-reading is accepted, and used for a plan, just when it's later than the latest entry and fits after it. It adds just the hours that the meter counted.
 - A pace is the hours between two points over the time between them, at most 24 a day, and there's none just when they're under 30 days apart. `hours_per_day` is that rounded down, and a part with hours left is dated on the very day that the unrounded pace uses them up. Finding the two points in the log is only tested.
 - A plan has each running part in just one of `parts`, `unplanned` and `later`, the one that NOTES.md gives, with the right hours, age and reason, and in order. `totals` counts each part in `parts` once, under its own type.
@@ -115,10 +118,11 @@ The database doesn't check that an entry's saved hours follow from the readings 
 - Keeping the last accepted self-reading, and finding a machine's latest entry and base. Drawn runs in which self-readings race with changes to the log compare each plan with the same model.
 - That a self-reading changes no log, table, suggested age or due list. package.stet also keeps the functions that reach self-readings for their own route and the plan.
 - That the queries return the right parts, each once and with its own part type's policy, and that the replies are written correctly.
+- Finding the failures for `set_by`. Drawn fleets of two customers are compared with a plain search, as a customer and as an engineer, and lists race with corrections (src/failures.tests).
 - Who may see and do what. Every route but the two for tokens is tried in each role, and those two have a test of their own in each role. A customer gets the same replies with and without another customer's machine and parts, as long as the suggested age, whether it's contradicted and whether the part's condition fails when new stay the same, and whichever supplier their part is from. Those three rest on every customer's parts, and a gap in the ids shows that other rows exist.
 - That the reports, the due list and the plan take just their own query parameters (src/inputs.tests), and the order of a comparison's groups and of a plan's totals.
 - That names which look the same are one name (src/names.tests).
 - The intervals and the log-rank test, against a published trial.
 - The built server on a large fleet, against a separate calculation (test/large_fleet.py, which slow/million_parts.sh runs at ten times the size).
 
-Tables are worked out on each request. On four cores, with a million parts of one type, a table took under a second and a due list or a plan 1 to 3 s. A plan takes about 0.1 s more than a due list for each 10,000 of the customer's machines. Neither is paged, and the longest that were tried had 366,000 parts. A meter replacement logged behind 175,000 later readings took 8 to 12 s, in which only that machine's other writes have to wait.
+Tables are worked out on each request. On four cores, with a million parts of one type, a table took under a second and a due list or a plan 1 to 3 s. A plan takes about 0.1 s more than a due list for each 10,000 of the customer's machines. Naming the failures takes a tenth to a fifth of that time, and 0.1 s more for each 100,000 parts that failed at exactly a listed age. Neither is paged. With the longest names in `set_by`, a due list of 500,000 parts and a plan of 720,000 were answered. A due list that needs over 768 MiB, or a plan that needs over 1.5 GiB, gets 507. A meter replacement logged behind 175,000 later readings took 8 to 12 s, in which only that machine's other writes have to wait.
