@@ -92,19 +92,20 @@ A plan assumes a steady pace, so its dates are off for a machine that works by t
 **Proved,** of the calculations, for any log and any parts that they're given, whenever they return:
 - A machine's hours grow by just what each meter counted, plus the hours declared as uncounted. So they never fall, and a new meter doesn't reset them. A part's age is the difference between two of them. Adding or withdrawing a plain reading leaves the hours between the other entries as they were, and a reading before the first entry changes none of the machine's hours.
 - A part counts as failed only if it was removed for a failure. Running parts and those removed while working count as observed up to their age, and every count in a table or a summary is right.
-- Each part in a batch of rows is filed once, under its own variant and condition. A comparison has each part in exactly one group, the one with its supplier, its supplier and revision, or its condition.
+- Each part that was read is counted once, under its own variant (a part type's supplier and revision) and condition. A comparison has each part in exactly one group, the one with its supplier, its supplier and revision, or its condition.
 - Each survival is the one before it times the share that didn't fail, to 18 places, and is shown rounded down to six. Only a real failure lowers it.
 - The suggested age is the first with less than the target surviving, and it's given whenever it's above 0 and enough parts have reached it. No age is suggested that fewer than `min_at_risk` parts of the group have reached.
 - The verdict is `too_few_parts` just when the group has fewer than `min_at_risk` parts, and `fails_when_new` just when it has enough and misses the target at age 0. `lasts_beyond_hours` is the last age with enough parts.
-- On a due list, each age is the one suggested for that part's own variant, in its own condition or in all of them as `basis` says, under the policy that was read with the part. At least `min_at_risk` of those parts have reached that age, and one failed at it. No age is later than one at which the table for the part's own condition has enough parts and is below the target. Each part that's due is listed once, the most overdue first, and the list's counts are right.
-- No part is listed with hours left up to an age that the parts in its own condition contradict, by the rule in NOTES.md. Only a borrowed age is withheld for that, and only until the part reaches it. A part that has reached its suggested age is listed as due.
-- Each row of a due list or a plan takes its `set_by` from the failures at its own age, in the group that the age came from. Of the failed parts that were read, that's the one of that age and group that failed last, and then the one with the lowest id. Naming it changes nothing else in the row. Reading just the parts that failed, and that the caller may see, is only tested.
-- A self-reading is accepted, and used for a plan, just when it's later than the latest entry and fits after it. It adds just the hours that the meter counted.
+- On a due list, each age is the one suggested for that part's own variant, in its own condition or in all of them as `basis` says. At least `min_at_risk` of those parts have reached that age, and one failed at it. If the table for the part's own condition falls below the target while it has enough parts, the listed age is no later than that.
+- A part that has reached its suggested age is listed as due, once. The most overdue come first, and the list's counts are right. A part with no suggested age isn't listed, however old it is, and that includes one whose own condition fails when new.
+- No part is listed with hours left up to an age that the parts in its own condition contradict, which means that two of them failed younger and their table fell below the target before it. Only a borrowed age is withheld for that, and only until the part reaches it.
+- Of the failures that were found, the one chosen for `set_by` is at the row's own age, in the group that the age came from. If several are, it's the latest, and then the one with the lowest id. Naming it changes nothing else in the row. Finding the failures is only tested: that each part really failed, at that age, that the caller may see it, and that none is missed.
+- A self-reading is judged to fit just when it's later than the log's latest entry and follows from it by the meter's rules. Only then does a plan start from it, adding just the hours that the meter counted. Refusing one that's dated in the future is only tested.
 - A pace is the hours between two points over the time between them, at most 24 a day, and there's none just when they're under 30 days apart. `hours_per_day` is that rounded down, and a part with hours left is dated on the very day that the unrounded pace uses them up. Finding the two points in the log is only tested.
 - A plan has each running part in just one of `parts`, `unplanned` and `later`, the one that NOTES.md gives, with the right hours, age and reason, and in order. `totals` counts each part in `parts` once, under its own type.
 - Given the same parts, one that's due on the due list is in every plan's `parts`. No date rests on an age that too few parts have reached, or promises hours up to one that the part's own condition contradicts.
 
-The proofs start at the rows that a query returned, and end at the record that's sent. They don't see SQL, JSON, the verdicts' names, or the handlers that pass one to the other.
+The proofs cover the calculations alone. They don't see the SQL, the JSON, the verdicts' names, or the code that joins the calculations into a reply, such as giving each machine its pace and every row its `set_by`. They say nothing of how long a reply takes.
 
 **Checked by the database at each commit,** whichever program writes:
 - A position holds one part at a time, a removal doesn't come before its installation, and a removal's reason never changes.
