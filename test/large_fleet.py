@@ -8,49 +8,13 @@ import decimal
 import fractions
 import json
 import os
-import subprocess
-import time
-import urllib.error
-import urllib.request
+
+from harness import call, fetch, running_server, sql
 
 PARTS = int(os.environ.get("PARTS", 100_000))
 PARTS_PER_MACHINE = 100
 MACHINES = PARTS // PARTS_PER_MACHINE
 LONG_LOG = 175_000  # A reading every hour for twenty years.
-TOKEN = "a token for the large fleet"
-
-
-def fetch(method, path, body=None, is_shown=True):
-    request = urllib.request.Request(
-        os.environ["URL"] + path,
-        method=method,
-        data=None if body is None else json.dumps(body).encode(),
-        headers={"authorization": f"Bearer {TOKEN}", "content-type": "application/json"},
-    )
-    began = time.monotonic()
-    with urllib.request.urlopen(request, timeout=120) as reply:
-        text = reply.read()
-    if is_shown:
-        print(f"{time.monotonic() - began:6.2f} s  {method} {path}", flush=True)
-    return text
-
-
-def call(method, path, body=None):
-    return json.loads(fetch(method, path, body), parse_float=decimal.Decimal)
-
-
-def sql(statements):
-    command = ["psql", "-XAtq", "-v", "ON_ERROR_STOP=1", os.environ["DATABASE_URL"]]
-    return subprocess.run(command, input=statements, stdout=subprocess.PIPE, text=True, check=True).stdout
-
-
-def wait_for_server():
-    for _ in range(600):
-        try:
-            return urllib.request.urlopen(os.environ["URL"] + "/healthz").close()
-        except urllib.error.URLError:
-            time.sleep(0.1)
-    raise SystemExit("the server didn't start")
 
 
 def fill_database():
@@ -274,9 +238,7 @@ def check_long_history():
         assert 0 < large < 2.5 * small, (positions, small, large)
 
 
-server = subprocess.Popen([os.environ["PROGRAM"]], env={**os.environ, "ADMIN_TOKEN": TOKEN})
-try:
-    wait_for_server()
+with running_server():
     fill_database()
     check_reports()
     check_set_by("/customers/1/due-parts")
@@ -286,6 +248,3 @@ try:
     check_longest_list("/customers/1/service-plan?until=9999-12-31")
     check_long_log()
     check_long_history()
-finally:
-    server.terminate()
-    server.wait()

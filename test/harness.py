@@ -1,0 +1,55 @@
+"""What the scripts share: running the built server, calling it, and reaching its database."""
+import contextlib
+import decimal
+import json
+import os
+import subprocess
+import time
+import urllib.error
+import urllib.request
+
+TOKEN = "the admin's token for scripts"
+
+
+def fetch(method, path, body=None, is_shown=True, token=TOKEN):
+    request = urllib.request.Request(
+        os.environ["URL"] + path,
+        method=method,
+        data=None if body is None else json.dumps(body).encode(),
+        headers={"authorization": f"Bearer {token}", "content-type": "application/json"},
+    )
+    began = time.monotonic()
+    with urllib.request.urlopen(request, timeout=120) as reply:
+        text = reply.read()
+    if is_shown:
+        print(f"{time.monotonic() - began:6.2f} s  {method} {path}", flush=True)
+    return text
+
+
+def call(method, path, body=None):
+    return json.loads(fetch(method, path, body), parse_float=decimal.Decimal)
+
+
+def sql(statements):
+    command = ["psql", "-XAtq", "-v", "ON_ERROR_STOP=1", os.environ["DATABASE_URL"]]
+    return subprocess.run(command, input=statements, stdout=subprocess.PIPE, text=True, check=True).stdout
+
+
+def wait_for_server():
+    for _ in range(600):
+        try:
+            return urllib.request.urlopen(os.environ["URL"] + "/healthz").close()
+        except urllib.error.URLError:
+            time.sleep(0.1)
+    raise SystemExit("the server didn't start")
+
+
+@contextlib.contextmanager
+def running_server(**settings):
+    server = subprocess.Popen([os.environ["PROGRAM"]], env={**os.environ, "ADMIN_TOKEN": TOKEN, **settings})
+    try:
+        wait_for_server()
+        yield
+    finally:
+        server.terminate()
+        server.wait()
