@@ -1,0 +1,167 @@
+#!/usr/bin/env python3
+"""Runs the built server on fleets whose parts are spread over a wide catalog. It checks due lists
+and plans against a plain calculation, and how long they take."""
+import collections
+import datetime
+import fractions
+import functools
+import json
+import os
+import time
+import uuid
+
+from harness import fetch, running_server, sql
+
+DATABASE_URL = os.environ["DATABASE_URL"]
+UNTIL = "2003-01-01"
+DUE_LIST, PLAN = "due-parts", f"service-plan?until={UNTIL}"
+
+
+def start_afresh():
+    """Points the server and psql at a new schema, where the server creates its tables."""
+    schema = f"fleet_{uuid.uuid4().hex}"
+    sql(f"create schema {schema}")
+    separator = "&" if "?" in DATABASE_URL else "?"
+    os.environ["DATABASE_URL"] = f"{DATABASE_URL}{separator}options=-c%20search_path%3D{schema}"
+    with running_server():
+        pass
+
+
+def fill_database(machines, types, revisions=2, conditions=8):
+    """Each machine has run without a stop since 2000, when it got 100 parts. Customer 1 has the
+    first 2,000, customer 2 the next 200, and the others five each. Every part has a position of its
+    own, so the triggers that check that are left out, which saves most of the time."""
+    start_afresh()
+    sql(f"""
+      alter table part disable trigger user;
+      begin;
+      select setseed(0.5);
+      insert into customer (name) select 'C-' || n from generate_series(1, 600) n;
+      insert into condition (name) select 'condition ' || n from generate_series(0, {conditions - 1}) n;
+      insert into supplier (name) values ('Adler'), ('Brandt');
+      insert into part_type (number, name) select 'T-' || n, 'Part' from generate_series(1, {types}) n;
+      insert into variant (part_type_id, supplier, revision)
+        select part_type.id, supplier.name, 'R' || n from part_type, supplier, generate_series(1, {revisions}) n;
+
+      create function pg_temp.at(hours bigint) returns timestamptz language sql
+        return timestamptz '2000-01-01Z' + hours * interval '1 hour';
+      insert into machine (serial, customer_id, condition, hours, read_at)
+        select 'M-' || n, case when n <= 2000 then 1 when n <= 2200 then 2 else 3 + (n - 2201) / 5 end,
+          'condition ' || n % {conditions}, hours, pg_temp.at(hours)
+        from (select n, (random() * 30000)::bigint as hours from generate_series(1, {machines}) n) drawn order by n;
+
+      create temporary table planned as
+        select *, case when life <= hours then life end as failed from (
+          select machine.*, n, 1 + floor(random() * {types * 2 * revisions})::bigint as variant_id,
+            1 + (20000 * sqrt(-ln(1 - random())))::bigint as life
+          from machine, generate_series(1, 100) n) drawn;
+
+      insert into entry (machine_id, at, reading, uncounted_hours, machine_hours, logged_by)
+        select id, pg_temp.at(hours), hours, 0, hours, 1 from (
+          select id, hours from machine union select id, 0 from machine
+          union select id, failed from planned where failed is not null) moments;
+      insert into part (machine_id, position, variant_id, condition, installed_at, installed_hours,
+                        removed_at, removed_hours, removal_reason)
+        select id, 'P' || n, variant_id, condition, pg_temp.at(0), 0, pg_temp.at(failed), failed,
+          case when failed is not null then 'failure' end
+        from planned;
+      analyze machine, part_type, variant, entry, part;
+      commit;
+      alter table part enable trigger user;
+    """)
+
+
+# ## The plain calculation, under the default policy
+
+def plain_table(lives):
+    """Yields each age, whether enough parts reached it, and whether the target is missed there."""
+    ended = collections.Counter(hours for hours, _ in lives)
+    failed = collections.Counter(hours for hours, has_failed in lives if has_failed)
+    at_risk, survival = len(lives), fractions.Fraction(1)
+    for hours in sorted(ended):
+        survival *= fractions.Fraction(at_risk - failed[hours], at_risk)
+        yield hours, at_risk >= 10, survival < fractions.Fraction(9, 10)
+        at_risk -= ended[hours]
+
+
+def plain_verdict(lives):
+    """Returns the suggested age, if any, and the last at which the target is known to be met."""
+    lasts = 0
+    for hours, has_enough, is_missed in plain_table(lives):
+        if not has_enough:
+            break
+        if is_missed:
+            return hours, lasts
+        lasts = hours
+    return None, lasts
+
+
+def contradict(lives, age):
+    return (sum(has_failed and hours < age for hours, has_failed in lives) >= 2
+            and any(is_missed and hours < age for hours, _, is_missed in plain_table(lives)))
+
+
+def running_parts():
+    """Yields the id, hours, replacement age and `set_by` of each of customer 1's running parts."""
+    groups, failures, running = collections.defaultdict(list), {}, []
+    for row in sql("""
+      select part.id, customer_id, variant_id, part.condition, coalesce(removed_hours, hours), removal_reason
+      from part join machine on machine.id = machine_id order by part.id""").splitlines():
+        id, customer, variant, condition, hours, reason = row.split("|")
+        for group in [(variant, condition), variant]:
+            groups[group].append((int(hours), reason == "failure"))
+            if reason == "failure":
+                failures.setdefault((group, int(hours)), int(id))  # Those of one age failed at one time.
+        if customer == "1" and reason == "":
+            running.append((int(id), int(hours), (variant, condition), variant))
+
+    verdict = functools.cache(lambda group: plain_verdict(groups[group]))
+    for id, hours, own, wider in running:
+        (age, lasts), group = verdict(own), own
+        if age is None:
+            age, group = verdict(wider)[0], wider
+            if age is not None and (age <= lasts or hours < age and contradict(groups[own], age)):
+                age = None
+        yield id, hours, age, failures.get((group, age))
+
+
+def check_rows(due_list, plan):
+    parts = list(running_parts())
+    shown = lambda row: (row["id"], row["hours"], row["replace_at_hours"], row["set_by"]["id"])
+    day = lambda hours: str(datetime.date(2000, 1, 1) + datetime.timedelta(days=hours // 24))
+    due, planned, unplanned = [], [], []
+    for part in parts:
+        id, hours, age, _ = part
+        if age is None or hours < min(age, 30 * 24):
+            unplanned.append(id)
+        elif hours >= age:
+            due.append((age - hours, part))
+            planned.append((day(hours), part))
+        elif day(age) <= UNTIL:
+            planned.append((day(age), part))
+
+    assert [(row["hours_left"], shown(row)) for row in due_list["parts"]] == sorted(due) != []
+    assert due_list["running"] == len(parts)
+    assert due_list["without_suggestion"] == sum(age is None for _, _, age, _ in parts)
+    assert [(row["due_on"], shown(row)) for row in plan["parts"]] == sorted(planned)
+    assert [row["id"] for row in plan["unplanned"]] == unplanned
+    assert plan["later"] == len(parts) - len(planned) - len(unplanned)
+
+
+# ## How long it takes
+
+def timed(route):
+    began = time.monotonic()
+    reply = fetch("GET", f"/customers/1/{route}", is_shown=False)
+    seconds = time.monotonic() - began
+    assert seconds < 10, (route, seconds)
+    return reply, seconds
+
+
+def check_first_replies():
+    with running_server():
+        check_rows(*(json.loads(timed(route)[0]) for route in [DUE_LIST, PLAN]))
+
+
+fill_database(machines=2005, types=5000)
+check_first_replies()
