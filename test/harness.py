@@ -7,7 +7,9 @@ import subprocess
 import time
 import urllib.error
 import urllib.request
+import uuid
 
+DATABASE_URL = os.environ["DATABASE_URL"]
 TOKEN = "the admin's token for scripts"
 
 
@@ -31,7 +33,7 @@ def call(method, path, body=None):
 
 
 def sql(statements):
-    command = ["psql", "-XAtq", "-v", "ON_ERROR_STOP=1", os.environ["DATABASE_URL"]]
+    command = ["psql", "-XAtq", "-v", "ON_ERROR_STOP=1", DATABASE_URL]
     return subprocess.run(command, input=statements, stdout=subprocess.PIPE, text=True, check=True).stdout
 
 
@@ -53,3 +55,14 @@ def running_server(**settings):
     finally:
         server.terminate()
         server.wait()
+
+
+def start_afresh():
+    """Points the server and psql at a new schema, where the server creates its tables."""
+    schema = f"fleet_{uuid.uuid4().hex}"
+    sql(f"create schema {schema}")
+    separator = "&" if "?" in DATABASE_URL else "?"
+    os.environ["DATABASE_URL"] = f"{DATABASE_URL}{separator}schema={schema}"
+    os.environ["PGOPTIONS"] = f"-c search_path={schema}"
+    with running_server():
+        pass

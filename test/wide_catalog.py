@@ -6,25 +6,12 @@ import datetime
 import fractions
 import functools
 import json
-import os
 import time
-import uuid
 
-from harness import fetch, running_server, sql
+from harness import fetch, running_server, sql, start_afresh
 
-DATABASE_URL = os.environ["DATABASE_URL"]
 UNTIL = "2003-01-01"
 DUE_LIST, PLAN = "due-parts", f"service-plan?until={UNTIL}"
-
-
-def start_afresh():
-    """Points the server and psql at a new schema, where the server creates its tables."""
-    schema = f"fleet_{uuid.uuid4().hex}"
-    sql(f"create schema {schema}")
-    separator = "&" if "?" in DATABASE_URL else "?"
-    os.environ["DATABASE_URL"] = f"{DATABASE_URL}{separator}options=-c%20search_path%3D{schema}"
-    with running_server():
-        pass
 
 
 def fill_database(machines, types, revisions=2, conditions=8):
@@ -163,5 +150,25 @@ def check_first_replies():
         check_rows(*(json.loads(timed(route)[0]) for route in [DUE_LIST, PLAN]))
 
 
+def check_takes_under(route, limit):
+    """It gets several tries, since other work on this machine can slow any one of them."""
+    assert any(timed(route)[1] < limit for _ in range(8)), (route, limit)
+
+
+def check_any_catalog():
+    """The same number of parts take about as long, in whichever way they're split into groups."""
+    fill_database(machines=1000, types=1)
+    with running_server():
+        usual = {route: timed(route)[1] for route in [DUE_LIST, PLAN]}
+
+    for types, revisions, conditions in [(1500, 2, 8), (1, 3000, 8), (10, 2, 1000)]:
+        fill_database(1000, types, revisions, conditions)
+        check_first_replies()
+        with running_server():
+            for route, seconds in usual.items():
+                check_takes_under(route, 4 * seconds + 0.5)
+
+
 fill_database(machines=2005, types=5000)
 check_first_replies()
+check_any_catalog()
