@@ -336,11 +336,8 @@ pub fn visible_failed_parts(viewer: Viewer) -> sql.Rows<FailedPart> {
 // them, so any caller may have this, and package.stet keeps it for fleet.stet.
 pub fn whole_fleet(_: Viewer) -> sql.Rows<Observation> {
   """
-    select variant.part_type_id, part.variant_id, variant.supplier, variant.revision,
-      part.condition, part.installed_hours, part.removed_hours, part.removal_reason,
-      machine.hours as machine_hours
-    from {Parts.rows()}
-      join {Variants.rows()} on variant.id = part.variant_id
-      join {Machines.rows()} on machine.id = part.machine_id
+    select part.variant_id, part.condition, part.installed_hours, part.removed_hours,
+      part.removal_reason, machine.hours as machine_hours
+    from {Parts.rows()} join {Machines.rows()} on machine.id = part.machine_id
     """
 }

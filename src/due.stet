@@ -8,7 +8,7 @@ import server/verbs { Verbs }
 import ./access { Viewer }
 import ./advice { Advice, Basis, Limit, Policy }
 import ./failures { Failure, Failures, GroupAge }
-import ./fleet { Cohorts, lives_where }
+import ./fleet { Cohorts }
 import ./inputs
 import ./life { Life, Span }
 import ./survival { observed_at }
@@ -98,7 +98,7 @@ pub fn running_parts(edit tx: Tx, viewer: Viewer, customer_id: Int) -> List<Runn
 
 pub fn load_cohorts(viewer: Viewer, running: [RunningPart]) -> Cohorts {
   variant_ids = Set.of(running.map(part => part.variant_id)).keys()
-  fleet.load(viewer, "variant_id = any({variant_ids})")
+  fleet.load(viewer, variant_ids)
 }
 
 // ## Each part's replacement age
@@ -107,9 +107,7 @@ pub fn load_cohorts(viewer: Viewer, running: [RunningPart]) -> Cohorts {
 pub data Group { variant_id: Int, condition: Text?, policy: Policy }
 
 spec fn Group.lives(self, cohorts: Cohorts) -> [Life] {
-  lives_where(cohorts, cohort => {
-    cohort.variant_id == @variant_id and if @condition is some(name) { cohort.condition == name }
-  })
+  fleet.lives_of(cohorts, @variant_id, @condition)
 }
 
 // Enough of the group's parts have reached the age, and one of them really failed at it.
@@ -141,10 +139,7 @@ fn Group.finding(self, cohorts: Cohorts) -> Finding {
 
   claim every hours: Int { result.contradicts(hours) == @contradicts(hours, cohorts) }
 
-  lives = fleet.pool(cohorts, cohort => {
-    cohort.variant_id == @variant_id and (@condition is none or @condition == cohort.condition)
-  })
-
+  lives = fleet.gather(cohorts, @variant_id, @condition)
   assessment = advice.assess(lives, @policy)
   Finding {
     advice: assessment.advice,

@@ -4,25 +4,26 @@ import server/db
 import ./access { Viewer }
 import ./life { Life, Span }
 
-// The parts of one variant in one working condition. Every group is made of these.
-pub data Cohort is Row { variant_id: Int, supplier: Text, revision: Text, condition: Text }
+// A cohort is the parts of one variant in one working condition, and every group is made of these.
+// They're kept by variant and then by condition, so that finding a group's takes no search.
+pub type Cohorts = Map<Int, Map<Text, List<Life>>>
 
-pub data Observation is Row { part_type_id: Int, cohort: Cohort, span: Span, machine_hours: Int? }
+pub data Observation is Row { variant_id: Int, condition: Text, span: Span, machine_hours: Int? }
 
-pub type Cohorts = Map<Cohort, List<Life>>
+// Reads the parts of some variants, in one working condition or in all of them. It's one
+// statement, so it sees one moment, and only a batch of its rows is in memory at a time.
+pub fn load(viewer: Viewer, variant_ids: [Int], condition: Str? = none) -> Cohorts {
+  var parts = access.whole_fleet(viewer).where("variant_id = any({variant_ids})")
+  if condition is some(name) { parts = parts.where("condition = {name}") }
 
-// It's one statement, so it sees one moment, and only a batch of its rows is in memory at a time.
-pub fn load(viewer: Viewer, which: sql.Fragment<Observation>) -> Cohorts {
   var cohorts = Cohorts()
-  db.each_batch<Observation>("select * from {access.whole_fleet(viewer)} where {which}", batch => {
-    add_parts(edit cohorts, batch)
-  })
-
+  db.each_batch<Observation>("select * from {parts}", batch => add_parts(edit cohorts, batch))
   cohorts
 }
 
-spec fn lives_in(cohorts: Cohorts, cohort: Cohort) -> [Life] {
-  if cohorts.get(cohort) is some(lives) { lives } else { [] }
+pub spec fn lives_in(cohorts: Cohorts, variant_id: Int, condition: Text) -> [Life] {
+  by_condition = cohorts.get(variant_id) else return []
+  if by_condition.get(condition) is some(lives) { lives } else { [] }
 }
 
 fn Observation.life(self) -> Life {
@@ -37,29 +38,37 @@ spec fn Observation.has_life(self, life: Life) -> Bool {
 
 fn add_parts(edit cohorts: Cohorts, parts: [Observation]) {
   // Each part goes into its own cohort, once, and those that were there stay.
-  claim every cohort: Cohort {
-    every life: Life {
-      lives_in(cohorts, cohort).count_of(life)
-        == lives_in(old cohorts, cohort).count_of(life)
-          + parts.count(part => part.cohort == cohort and part.has_life(life))
+  claim every variant_id: Int {
+    every condition: Text {
+      every life: Life {
+        lives_in(cohorts, variant_id, condition).count_of(life)
+          == lives_in(old cohorts, variant_id, condition).count_of(life) + parts.count(part => {
+            part.variant_id == variant_id and part.condition == condition and part.has_life(life)
+          })
+      }
     }
   }
 
-  for part in parts { cohorts.get_or_insert(part.cohort, []).push(part.life()) }
+  for part in parts {
+    edit by_condition = cohorts.get_or_insert(part.variant_id, Map())
+    by_condition.get_or_insert(part.condition, []).push(part.life())
+  }
 }
 
-// The parts of each chosen cohort, once, and no others.
-pub spec fn lives_where(cohorts: Cohorts, is_chosen: fn(Cohort) -> Bool) -> [Life] {
-  cohorts.entry_list().filter(each => is_chosen(each.key)).flat_map(each => each.value)
+// One variant's parts, once each and no others. With no `condition`, that's in all of them.
+pub spec fn lives_of(cohorts: Cohorts, variant_id: Int, condition: Text?) -> [Life] {
+  if condition is some(name) { return lives_in(cohorts, variant_id, name) }
+  by_condition = cohorts.get(variant_id) else return []
+  by_condition.entry_list().flat_map(each => each.value)
 }
 
-pub fn pool(cohorts: Cohorts, is_included: fn(Cohort) -> Bool) -> List<Life> {
-  claim result == lives_where(cohorts, is_included)
+pub fn gather(cohorts: Cohorts, variant_id: Int, condition: Text?) -> List<Life> {
+  claim result == lives_of(cohorts, variant_id, condition)
+
+  by_condition = cohorts.get(variant_id) else return []
+  if condition is some(name) { return by_condition.get(name) else [] }
 
   var pooled = List<Life>()
-  for cohort, lives in cohorts {
-    if is_included(cohort) { pooled.extend(lives) }
-  }
-
+  for _, lives in by_condition { pooled.extend(lives) }
   pooled
 }

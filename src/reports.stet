@@ -1,14 +1,14 @@
 // Survival tables and suggested replacement ages, for reliability staff.
 import format
 import json { Json }
-import sql
+import sql { Row }
 import server/db
 import server/http
 import server/verbs { Verbs }
 import ./access { Analyst }
 import ./advice { Advice, Assessment, Policy }
 import ./catalog
-import ./fleet { Cohort, Cohorts, Observation, lives_where }
+import ./fleet { Cohorts }
 import ./inputs { Name }
 import ./life { Life }
 import ./statistics { Interval, LogRank }
@@ -19,29 +19,101 @@ pub fn add_routes(edit router: http.Router<Text>) {
   router.read("GET /part-types/:id/comparison", show_comparison)
 }
 
+// ## Reading a part type's parts
+
 data Filter is http.Query {
   supplier: Name? = none,
   revision: Name? = none,
   condition: Name? = none,
 }
 
+data Variant is Row { id: Int, supplier: Text, revision: Text }
+
+data Cohort { variant_id: Int, supplier: Text, revision: Text, condition: Text }
+type NamedCohorts = Map<Cohort, List<Life>>
+
 // Returns a part type's policy, and those of its parts that pass the filter.
-fn load(analyst: Analyst, id: Int, filter: Filter) -> (Policy, Cohorts) {
+fn load(analyst: Analyst, id: Int, filter: Filter) -> (Policy, NamedCohorts) {
   employee = analyst.employee
-  policy = db.snapshot(tx => {
+  (policy, variants) = db.snapshot(tx => {
     part_type = catalog.find_part_type(edit tx, employee, id)
     if filter.supplier is some(name) { catalog.check_supplier(edit tx, employee, name) }
     if filter.revision is some(name) { catalog.check_revision(edit tx, employee, id, name) }
     if filter.condition is some(name) { catalog.check_condition(edit tx, employee, name) }
-    part_type.policy
+    chosen = tx.all<Variant>("""
+      select * from {access.variants(employee)}
+      where part_type_id = {id} and supplier = coalesce({filter.supplier}, supplier)
+        and revision = coalesce({filter.revision}, revision)
+      """)
+    (part_type.policy, Map.of(chosen, variant => (variant.id, variant)))
   })
 
-  which: sql.Fragment<Observation> = """
-    part_type_id = {id} and supplier = coalesce({filter.supplier}, supplier)
-      and revision = coalesce({filter.revision}, revision)
-      and condition = coalesce({filter.condition}, condition)
-    """
-  (policy, fleet.load(employee.viewer, which))
+  cohorts = fleet.load(employee.viewer, variants.keys(), filter.condition)
+  (policy, name_cohorts(cohorts, variants))
+}
+
+spec fn Cohort.is_named_by(self, variants: Map<Int, Variant>) -> Bool {
+  variants.get(@variant_id) is some(variant)
+    and (@supplier, @revision) == (variant.supplier, variant.revision)
+}
+
+spec fn Cohort.lives_in(self, cohorts: Cohorts) -> [Life] {
+  fleet.lives_in(cohorts, @variant_id, @condition)
+}
+
+fn name_cohorts(cohorts: Cohorts, variants: Map<Int, Variant>) -> NamedCohorts {
+  // Each cohort keeps its parts, under its own variant's supplier and revision, and no other's.
+  claim every cohort, lives in result {
+    cohort.is_named_by(variants) and lives == cohort.lives_in(cohorts)
+  }
+
+  claim every cohort: Cohort {
+    if cohort.is_named_by(variants) and cohort.lives_in(cohorts).size > 0 { result.has(cohort) }
+  }
+
+  var named = NamedCohorts()
+  for variant_id, by_condition in cohorts {
+    invariant every cohort: Cohort {
+      if cohort.is_named_by(variants) and cohort.lives_in(cohorts).size > 0 {
+        named.has(cohort) or _rest.has(cohort.variant_id)
+      }
+    }
+
+    Variant { supplier, revision, .. } =
+      variants.get(variant_id) else panic("only these variants were asked for")
+    spec before = named
+    for condition, lives in by_condition {
+      invariant every cohort: Cohort {
+        if before.has(cohort) { named.has(cohort) }
+      }
+
+      invariant every name: Text {
+        if by_condition.has(name) and not _rest.has(name) {
+          named.has(Cohort { variant_id, supplier, revision, condition: name })
+        }
+      }
+
+      named[Cohort { variant_id, supplier, revision, condition }] = lives
+    }
+  }
+
+  named
+}
+
+// The parts of each chosen cohort, once, and no others.
+spec fn lives_where(cohorts: NamedCohorts, is_chosen: fn(Cohort) -> Bool) -> [Life] {
+  cohorts.entry_list().filter(each => is_chosen(each.key)).flat_map(each => each.value)
+}
+
+fn pool(cohorts: NamedCohorts, is_included: fn(Cohort) -> Bool) -> List<Life> {
+  claim result == lives_where(cohorts, is_included)
+
+  var pooled = List<Life>()
+  for cohort, lives in cohorts {
+    if is_included(cohort) { pooled.extend(lives) }
+  }
+
+  pooled
 }
 
 // ## A group's summary
@@ -165,7 +237,7 @@ fn show_survival(
   query: http.Later<Filter>,
 ) -> SurvivalTable {
   (policy, cohorts) = load(analyst, id, inputs.exact_query(request, query))
-  request.compute(() => survival_table(fleet.pool(cohorts, _ => true), policy))
+  request.compute(() => survival_table(pool(cohorts, _ => true), policy))
 }
 
 // ## Comparing groups
@@ -193,7 +265,7 @@ spec fn is_in_group(cohort: Cohort, by: Factor, label: Label) -> Bool {
     or (by is :condition and label.name == cohort.condition and label.supplier is none)
 }
 
-fn group_labels(cohorts: Cohorts, by: Factor) -> List<Label> {
+fn group_labels(cohorts: NamedCohorts, by: Factor) -> List<Label> {
   claim every cohort, _ in cohorts { result.count(label => is_in_group(cohort, by, label)) == 1 }
 
   labels = Set.of(cohorts.map((cohort, _) => label_of(cohort, by))).keys()
@@ -202,7 +274,7 @@ fn group_labels(cohorts: Cohorts, by: Factor) -> List<Label> {
   labels.sorted_by(label => (label.supplier else "", label.name))
 }
 
-fn compare_groups(cohorts: Cohorts, by: Factor, policy: Policy) -> Comparison {
+fn compare_groups(cohorts: NamedCohorts, by: Factor, policy: Policy) -> Comparison {
   claim result.policy == policy
   claim every cohort, _ in cohorts {
     result.groups.count(group => is_in_group(cohort, by, group.label.value)) == 1
@@ -214,7 +286,7 @@ fn compare_groups(cohorts: Cohorts, by: Factor, policy: Policy) -> Comparison {
   }
 
   claim every group in result.groups {
-    lives = fleet.pool(cohorts, cohort => label_of(cohort, by) == group.label.value)
+    lives = pool(cohorts, cohort => label_of(cohort, by) == group.label.value)
     group.summary.suggestion == suggestion(advice.assess(lives, policy).advice)
   }
 
@@ -228,10 +300,10 @@ fn compare_groups(cohorts: Cohorts, by: Factor, policy: Policy) -> Comparison {
   // No part is lost between the groups, or counted in two.
   claim result.groups.sum(group => group.summary.parts) == cohorts.values().sum(lives => lives.size)
 
-  pooled = survival.estimate(fleet.pool(cohorts, _ => true))
+  pooled = survival.estimate(pool(cohorts, _ => true))
   labels = group_labels(cohorts, by)
   groups = labels.map(label => {
-    lives = fleet.pool(cohorts, cohort => label_of(cohort, by) == label)
+    lives = pool(cohorts, cohort => label_of(cohort, by) == label)
     assessment = advice.assess(lives, policy)
     versus_others = statistics.log_rank(assessment.steps, pooled)
     Group { label: format.Flat(label), summary: summarize(lives, assessment), versus_others }

@@ -164,7 +164,7 @@ test "two suppliers' revisions of the same name are compared as two groups" {
 
 test "revisions are ordered by supplier, and then by name" {
   unsorted: [(Str, Str)] = [("Brandt", "A"), ("Adler", "C"), ("Adler Nord", "A"), ("Adler", "B")]
-  cohorts: Cohorts = Map.of(unsorted, ((supplier, revision)) => {
+  cohorts: NamedCohorts = Map.of(unsorted, ((supplier, revision)) => {
     (Cohort { variant_id: 1, supplier, revision, condition: "dry" }, List<Life>())
   })
 
