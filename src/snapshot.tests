@@ -66,3 +66,66 @@ test "a jaw stays 500 hours overdue while a forgotten meter replacement is logge
     }
   })
 }
+
+// Between them, these change each thing that a list is worked out from.
+type Change =
+  | all_hours
+  | failure_age
+  | failure_time
+  | failure_itself
+  | latest_entry
+  | self_reading
+  | policy
+  | serial
+  | owner
+
+// Makes a change, or takes it back.
+fn Change.send(self, is_made: Bool) -> Reply {
+  step = if is_made { 1 } else { 0 }
+  (failed_on, read_on) = (on("2025-09-01"), on("2025-10-01"))
+  match self {
+    :all_hours => correct([(2, failed_on, 3000 + 600 * step), (3, read_on, 3500 + 600 * step)])
+    :failure_age => correct([(2, failed_on, 3000 - 100 * step)])
+    :failure_time => correct([(2, failed_on - step, 3000), (3, read_on - step, 3500)])
+    :latest_entry => correct([(3, read_on + step, 3500 + 20 * step)])
+    :failure_itself => if is_made {
+      admin().delete("/parts/{admin().get("/machines/1/parts").int_at("items.1.id")}")
+    } else {
+      scenes.add_past_part(admin(), (on("2025-01-01"), 0), (failed_on, 3000))
+    }
+    :self_reading => scenes.send_self_reading(admin(), read_on + 10, 3500 + 100 * step)
+    :policy => admin().patch("/part-types/1/policy", "\{\"min_at_risk\":{2 + step}}")
+    :serial => admin().patch("/machines/1", "\{\"serial\":\"M-{1 + step}\"}")
+    :owner => admin().patch("/machines/1", "\{\"customer_id\":{1 + step}}")
+  }
+}
+
+// Each is an entry's id, day and reading.
+fn correct(entries: [(Int, Int, Int)]) -> Reply {
+  bodies = entries.map(((id, day, reading)) => scenes.on_day(day, reading).put("id", id).finish())
+  admin().patch("/machines/1/log", `{"entries":[` + bodies.join(",") + "]}")
+}
+
+test "a list that races with any write is just the one from before it, or the one from after" {
+  set_time_limit(120s)
+  change = each(Change.all)
+  with_overdue_jaw(field => {
+    _ = scenes.add_customer("Bakery")
+    var before = lists.map(path => field.customer.get(path).body), saw_write = Set<Bool>()
+    for round in 0..45 {
+      for is_made in [true, false] {
+        during = lists_during(field.customer, 200us * (round - 15), () => change.send(is_made))
+        after = lists.map(path => field.customer.get(path).body)
+        for i, reply in during {
+          expect reply.status() == 200 and (reply.body == before[i] or reply.body == after[i])
+          if before[i] != after[i] { saw_write.add(reply.body == after[i]) }
+        }
+
+        before = after
+      }
+    }
+
+    // The lags went all the way from too early to see the write, to late enough.
+    expect saw_write.size == 2
+  })
+}
