@@ -78,6 +78,10 @@ fn list_due_parts(
   id: Int,
   query: http.Later<Lookahead>,
 ) -> DueList {
+  // All that it reads is of one moment.
+  claim never uses db.Db except [db.long_snapshot, db.Tx.one, db.Tx.all]
+  claim db.long_snapshot.calls.size <= 1
+
   within_hours = inputs.exact_query(request, query).within_hours else 0
   running = db.snapshot(tx => running_parts(edit tx, viewer, id))
   cohorts = load_cohorts(viewer, running)

@@ -47,6 +47,10 @@ data Plan is Json {
 data Horizon is http.Query { until: Date }
 
 fn show_plan(viewer: Viewer, request: http.Request, id: Int, query: http.Later<Horizon>) -> Plan {
+  // All that it reads is of one moment.
+  claim never uses db.Db except [db.long_snapshot, db.Tx.one, db.Tx.all]
+  claim db.long_snapshot.calls.size <= 1
+
   until = inputs.exact_query(request, query).until
 
   // One snapshot, so that a part's hours and its machine's pace come from the same log.

@@ -34,6 +34,10 @@ type NamedCohorts = Map<Cohort, List<Life>>
 
 // Returns a part type's policy, and those of its parts that pass the filter.
 fn load(analyst: Analyst, id: Int, filter: Filter) -> (Policy, NamedCohorts) {
+  // All that it reads is of one moment.
+  claim never uses db.Db except [db.long_snapshot, db.Tx.one, db.Tx.all, db.Tx.find]
+  claim db.long_snapshot.calls.size <= 1
+
   employee = analyst.employee
   (policy, variants) = db.snapshot(tx => {
     part_type = catalog.find_part_type(edit tx, employee, id)
