@@ -1,14 +1,11 @@
 # Notes
 
-## Open question
-- May a customer be told of a failure in another customer's machine? The ticket for `set_by` names the failure whoever owns it, which would show one customer another's serial, position and failure, against rule 5. The rule is kept, so a customer's `set_by` is chosen from their own machines alone, and is often null. An employee who opens the same list sees the failure, whoever owns it.
-
 ## Rules that must always hold
 1. A part that was removed while it still worked counts as observed until then, and never as a failure.
 2. A part that's still running counts in every table, for the hours that it has run.
 3. Replacing an hour meter never resets a part's age, and no reading makes a part younger.
 4. No replacement age is suggested beyond the point where too few parts remain under observation.
-5. A customer sees only their own machines and parts.
+5. A customer sees only their own machines and parts. They're never told of a failure in another customer's machine, or that one is withheld.
 6. No part is counted twice: a position holds one part at a time, and a part is removed once. A part that's logged together with its removal is counted once, however often it's sent.
 7. No part is promised hours up to an age that the parts in its own condition contradict.
 8. A part that has reached its suggested age, borrowed or not, is on its owner's due list.
@@ -17,6 +14,7 @@
 11. A part that's due on the due list is in every plan's `parts`.
 12. A part that `set_by` names really failed, at just that row's `replace_at_hours`, in the group that the age came from.
 13. Which failure is named, if any, changes no row, order, age or count of a due list or a plan.
+14. Every due list and plan, with its `set_by`, is true of one moment, so a part that's overdue throughout the request is on it.
 
 ## Other rules
 - Each installation is a new part, of age 0. Used parts aren't fitted.
@@ -44,7 +42,7 @@
 - Each supplier numbers its own revisions. A comparison by revision has a group for each supplier and revision that has parts, ordered by supplier and then by revision. A `revision` filter without a `supplier` still takes that revision from every supplier.
 - Suggested ages rest on every customer's parts. A customer is shown the age, but no table and no supplier.
 - Each row in a due list's or a plan's `parts` has `set_by`, with the `id`, `machine_id`, `serial`, `position` and `failed_at` of a part that was removed for a failure at exactly `replace_at_hours`. That part has the same type, supplier and revision, and the same condition unless `basis` is `all_conditions`. Of those in machines that the caller may see, it's the one with the latest `failed_at`, and then the lowest `id`. If there's none, `set_by` is null.
-- The failure is looked up on each request, just after the age. If it's corrected or withdrawn between the two, that one reply has the old age, with another failure at that age or with null.
+- Reading a due list or a plan doesn't hold up a write, and neither fails because of the other. A table or a comparison is also true of one moment.
 - Names have 1 to 100 characters, with no space at either end. Two suppliers, conditions, part numbers, serials, positions in a machine or revisions from a supplier can't differ only in case, in how an accent is encoded, or by a no-break space, a soft hyphen or a space with no width. A supplier, condition or revision has to be given as it's listed, in a report's filter too.
 - On the survival table, the comparison, the due list and the plan, a query parameter that the route doesn't take gets 400, even if it's empty. The message names the first such one. That comes after 401 and 403, and before 404. Other routes ignore an unknown parameter. A filter or a `within_hours` that's empty is ignored.
 

@@ -13,7 +13,7 @@ import server/tables
 import server/verbs { NoDatabase }
 import ./due { RunningPart }
 import ./failures { FailedPart }
-import ./fleet { Observation }
+import ./fleet { FleetPart }
 import ./self_readings { LatestEntry }
 import ./usage { Base }
 
@@ -333,11 +333,12 @@ pub fn visible_failed_parts(viewer: Viewer) -> sql.Rows<FailedPart> {
 }
 
 // Every customer's parts, without saying whose they are. A customer's due dates rest on all of
-// them, so any caller may have this, and package.stet keeps it for fleet.stet.
-pub fn whole_fleet(_: Viewer) -> sql.Rows<Observation> {
+// them, so any caller may have this, and package.stet keeps it for fleet.stet. Every part has a
+// machine, but a left join lets Postgres skip them if their hours aren't asked for.
+pub fn whole_fleet(_: Viewer) -> sql.Rows<FleetPart> {
   """
-    select part.variant_id, part.condition, part.installed_hours, part.removed_hours,
+    select part.id, part.variant_id, part.condition, part.installed_hours, part.removed_hours,
       part.removal_reason, machine.hours as machine_hours
-    from {Parts.rows()} join {Machines.rows()} on machine.id = part.machine_id
+    from {Parts.rows()} left join {Machines.rows()} on machine.id = part.machine_id
     """
 }

@@ -11,6 +11,7 @@ import ./failures { Failure, Failures, GroupAge }
 import ./fleet { Cohorts }
 import ./inputs
 import ./life { Life, Span }
+import ./snapshot
 import ./survival { observed_at }
 
 pub fn add_routes(edit router: http.Router<Text>) {
@@ -83,12 +84,14 @@ fn list_due_parts(
   claim db.long_snapshot.calls.size <= 1
 
   within_hours = inputs.exact_query(request, query).within_hours else 0
-  running = db.snapshot(tx => running_parts(edit tx, viewer, id))
-  cohorts = load_cohorts(viewer, running)
-  var list = request.compute(() => due_list(running, cohorts, within_hours))
-  named = failures.load(viewer, Set.of(list.parts.map(row => row.group_age())))
-  for edit row in list.parts { row.name_failure(named) }
-  list
+  snapshot.run(tx => {
+    running = running_parts(edit tx, viewer, id)
+    cohorts = load_cohorts(edit tx, viewer, running)
+    var list = request.compute(() => due_list(running, cohorts, within_hours))
+    named = failures.load(edit tx, viewer, Set.of(list.parts.map(row => row.group_age())))
+    for edit row in list.parts { row.name_failure(named) }
+    list
+  })
 }
 
 pub fn running_parts(edit tx: Tx, viewer: Viewer, customer_id: Int) -> List<RunningPart> {
@@ -100,9 +103,9 @@ pub fn running_parts(edit tx: Tx, viewer: Viewer, customer_id: Int) -> List<Runn
     """)
 }
 
-pub fn load_cohorts(viewer: Viewer, running: [RunningPart]) -> Cohorts {
+pub fn load_cohorts(edit tx: Tx, viewer: Viewer, running: [RunningPart]) -> Cohorts {
   variant_ids = Set.of(running.map(part => part.variant_id)).keys()
-  fleet.load(viewer, variant_ids)
+  fleet.load(edit tx, viewer, variant_ids)
 }
 
 // ## Each part's replacement age

@@ -1,6 +1,6 @@
 // Names the failure that set a replacement age.
 import sql { Row }
-import server/db
+import server/db { Tx }
 import ./access { Viewer }
 
 pub data Failure is Row {
@@ -20,20 +20,20 @@ pub data GroupAge { variant_id: Int, condition: Text?, hours: Int }
 pub type Failures = Map<GroupAge, Frozen<Failure>>
 
 // The choice is among the failures that the viewer may see, so it says nothing about the others.
-pub fn load(viewer: Viewer, wanted: Set<GroupAge>) -> Failures {
+pub fn load(edit tx: Tx, viewer: Viewer, wanted: Set<GroupAge>) -> Failures {
   (variant_ids, ages) = (wanted.map(age => age.variant_id), wanted.map(age => age.hours))
 
-  // Without the first condition, Postgres would read every part to find a rare variant's.
-  var named = Failures()
-  db.each_batch<FailedPart>(
-    """
-      select * from {access.visible_failed_parts(viewer)}
-      where variant_id = any({variant_ids})
-        and (variant_id, hours) in (select * from unnest({variant_ids}::bigint[], {ages}::bigint[]))
-      """,
-    batch => add_parts(edit named, batch),
-  )
+  // Without the first condition, Postgres would read every part to find a rare variant's. Any
+  // number of parts can tie at an age, so it sends only the foremost in each working condition.
+  parts = tx.all<FailedPart>("""
+    select distinct on (variant_id, hours, condition) * from {access.visible_failed_parts(viewer)}
+    where variant_id = any({variant_ids})
+      and (variant_id, hours) in (select * from unnest({variant_ids}::bigint[], {ages}::bigint[]))
+    order by variant_id, hours, condition, failed_at desc, id
+    """)
 
+  var named = Failures()
+  add_parts(edit named, parts)
   named
 }
 

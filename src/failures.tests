@@ -205,13 +205,7 @@ test "a reply that races with a correction never names a failure at another age"
       }
     }
 
-    // It's null when the correction comes between reading the age and looking for its failure.
-    expect seen == Set.of<Text>([
-      "3000 2025-06-01T00:00:00.000Z",
-      "2900 2025-06-02T00:00:00.000Z",
-      "3000 null",
-      "2900 null",
-    ])
+    expect seen == Set.of<Text>(["3000 2025-06-01T00:00:00.000Z", "2900 2025-06-02T00:00:00.000Z"])
   })
 }
 

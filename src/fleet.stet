@@ -1,6 +1,6 @@
 // Reads the lives of the parts in every customer's machines, which the tables are built from.
 import sql { Row }
-import server/db
+import server/db { Tx }
 import ./access { Viewer }
 import ./life { Life, Span }
 
@@ -9,15 +9,32 @@ import ./life { Life, Span }
 pub type Cohorts = Map<Int, Map<Text, List<Life>>>
 
 pub data Observation is Row { variant_id: Int, condition: Text, span: Span, machine_hours: Int? }
+pub data FleetPart is Row { id: Int, observation: Observation }
 
-// Reads the parts of some variants, in one working condition or in all of them. It's one
-// statement, so it sees one moment, and only a batch of its rows is in memory at a time.
-pub fn load(viewer: Viewer, variant_ids: [Int], condition: Str? = none) -> Cohorts {
-  var parts = access.whole_fleet(viewer).where("variant_id = any({variant_ids})")
+// No more of the parts' rows than this are in memory at a time.
+const batch_size = 100_000
+
+// Reads the parts of some variants, in one working condition or in all of them.
+pub fn load(edit tx: Tx, viewer: Viewer, variant_ids: [Int], condition: Str? = none) -> Cohorts {
+  all = access.whole_fleet(viewer)
+  var parts = all.where("variant_id = any({variant_ids})")
   if condition is some(name) { parts = parts.where("condition = {name}") }
 
   var cohorts = Cohorts()
-  db.each_batch<Observation>("select * from {parts}", batch => add_parts(edit cohorts, batch))
+  if tx.one<Int>("select variant_id from {parts} limit 1 offset {batch_size}") is none {
+    add_parts(edit cohorts, tx.all<Observation>("select * from {parts}"))
+    return cohorts
+  }
+
+  // Each batch is a range of ids. Paging with `order by` and `limit` takes over twice as long.
+  var next = tx.one<Int>("select id from {all} order by id limit 1")
+  while next is some(first) {
+    end = first + batch_size
+    batch = tx.all<Observation>("select * from {parts} where id >= {first} and id < {end}")
+    add_parts(edit cohorts, batch)
+    next = tx.one<Int>("select id from {all} where id >= {end} order by id limit 1")
+  }
+
   cohorts
 }
 

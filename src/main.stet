@@ -37,9 +37,12 @@ fn add_routes(edit router: http.Router<Text>) {
   router.with(http.Options { cpu: 2s }, group => reports.add_routes(edit group))
 
   // These aren't paged, and each row repeats its `set_by`, which long names can take to 900 bytes.
-  // A plan's rows are longer than a due list's.
-  router.with(http.Options { cpu: 2s, memory: 768 << 20 }, group => due.add_routes(edit group))
-  router.with(http.Options { cpu: 2s, memory: 1536 << 20 }, group => plan.add_routes(edit group))
+  // A plan's rows are longer than a due list's. They compute while they hold a connection, so
+  // without a `time_limit` of their own, only two on a core could use more than `cpu` in all.
+  router.with(http.Options { time_limit: 30s, cpu: 2s }, lists => {
+    lists.with(http.Options { memory: 768 << 20 }, group => due.add_routes(edit group))
+    lists.with(http.Options { memory: 1536 << 20 }, group => plan.add_routes(edit group))
+  })
 
   // An entry that's logged years late has all of the later ones checked, and perhaps moved.
   router.with(http.Options { time_limit: 2m, cpu: 2s }, group => {

@@ -11,6 +11,7 @@ import ./failures
 import ./fleet { Cohorts }
 import ./inputs
 import ./pace { HoursPerDay }
+import ./snapshot
 import ./usage { Usage, Usages }
 
 pub fn add_routes(edit router: http.Router<Text>) {
@@ -52,19 +53,16 @@ fn show_plan(viewer: Viewer, request: http.Request, id: Int, query: http.Later<H
   claim db.long_snapshot.calls.size <= 1
 
   until = inputs.exact_query(request, query).until
-
-  // One snapshot, so that a part's hours and its machine's pace come from the same log.
-  (running, usages) = db.snapshot(tx => {
-    parts = due.running_parts(edit tx, viewer, id)
-    machine_ids = Set.of(parts.map(part => part.machine_id)).keys()
-    (parts, usage.load(edit tx, viewer, machine_ids))
+  snapshot.run(tx => {
+    running = due.running_parts(edit tx, viewer, id)
+    usages = usage.load(edit tx, viewer, Set.of(running.map(part => part.machine_id)).keys())
+    cohorts = due.load_cohorts(edit tx, viewer, running)
+    var plan = request.compute(() => service_plan(running, usages, cohorts, until))
+    named =
+      failures.load(edit tx, viewer, Set.of(plan.parts.map(row => row.part.value.group_age())))
+    for edit row in plan.parts { row.part.value.name_failure(named) }
+    plan
   })
-
-  cohorts = due.load_cohorts(viewer, running)
-  var plan = request.compute(() => service_plan(running, usages, cohorts, until))
-  named = failures.load(viewer, Set.of(plan.parts.map(row => row.part.value.group_age())))
-  for edit row in plan.parts { row.part.value.name_failure(named) }
-  plan
 }
 
 // ## One part

@@ -11,6 +11,7 @@ import ./catalog
 import ./fleet { Cohorts }
 import ./inputs { Name }
 import ./life { Life }
+import ./snapshot
 import ./statistics { Interval, LogRank }
 import ./survival { Share, Step, observed_at }
 
@@ -39,7 +40,7 @@ fn load(analyst: Analyst, id: Int, filter: Filter) -> (Policy, NamedCohorts) {
   claim db.long_snapshot.calls.size <= 1
 
   employee = analyst.employee
-  (policy, variants) = db.snapshot(tx => {
+  snapshot.run(tx => {
     part_type = catalog.find_part_type(edit tx, employee, id)
     if filter.supplier is some(name) { catalog.check_supplier(edit tx, employee, name) }
     if filter.revision is some(name) { catalog.check_revision(edit tx, employee, id, name) }
@@ -49,11 +50,10 @@ fn load(analyst: Analyst, id: Int, filter: Filter) -> (Policy, NamedCohorts) {
       where part_type_id = {id} and supplier = coalesce({filter.supplier}, supplier)
         and revision = coalesce({filter.revision}, revision)
       """)
-    (part_type.policy, Map.of(chosen, variant => (variant.id, variant)))
+    variants = Map.of(chosen, variant => (variant.id, variant))
+    cohorts = fleet.load(edit tx, employee.viewer, variants.keys(), filter.condition)
+    (part_type.policy, name_cohorts(cohorts, variants))
   })
-
-  cohorts = fleet.load(employee.viewer, variants.keys(), filter.condition)
-  (policy, name_cohorts(cohorts, variants))
 }
 
 spec fn Cohort.is_named_by(self, variants: Map<Int, Variant>) -> Bool {

@@ -45,7 +45,7 @@ test "a jaw stays 500 hours overdue while a forgotten meter replacement is logge
   with_overdue_jaw(field => {
     (ann, cy) = (field.engineer, field.customer)
     for round in 0..100 {
-      lag = 100us * (round - 30)
+      lag = 1ms * (round - 40)
       logging = lists_during(cy, lag, () => replace_meter(ann, on("2025-03-01"), 1000, 0))
       entry = ann.get("/machines/1/log").int_at("items.2.id")
       withdrawing = lists_during(cy, lag, () => ann.delete("/machines/1/log/{entry}"))
@@ -112,9 +112,9 @@ test "a list that races with any write is just the one from before it, or the on
   with_overdue_jaw(field => {
     _ = scenes.add_customer("Bakery")
     var before = lists.map(path => field.customer.get(path).body), saw_write = Set<Bool>()
-    for round in 0..45 {
+    for round in 0..60 {
       for is_made in [true, false] {
-        during = lists_during(field.customer, 200us * (round - 15), () => change.send(is_made))
+        during = lists_during(field.customer, 2ms * (round - 25), () => change.send(is_made))
         after = lists.map(path => field.customer.get(path).body)
         for i, reply in during {
           expect reply.status() == 200 and (reply.body == before[i] or reply.body == after[i])

@@ -10,6 +10,7 @@ import urllib.request
 import uuid
 
 DATABASE_URL = os.environ["DATABASE_URL"]
+PSQL = ["psql", "-XAtq", "-v", "ON_ERROR_STOP=1", DATABASE_URL]
 TOKEN = "the admin's token for scripts"
 
 
@@ -33,8 +34,23 @@ def call(method, path, body=None):
 
 
 def sql(statements):
-    command = ["psql", "-XAtq", "-v", "ON_ERROR_STOP=1", DATABASE_URL]
-    return subprocess.run(command, input=statements, stdout=subprocess.PIPE, text=True, check=True).stdout
+    return subprocess.run(PSQL, input=statements, stdout=subprocess.PIPE, text=True, check=True).stdout
+
+
+@contextlib.contextmanager
+def locked(table):
+    """Stops whoever reads this table. It yields a function that waits until someone is stopped."""
+    def wait_for_reader():
+        for _ in range(200):
+            time.sleep(0.1)
+            if sql(f"select pid from pg_locks where relation = '{table}'::regclass and not granted"):
+                return
+        raise SystemExit(f"nobody read {table}")
+
+    with subprocess.Popen(PSQL, stdin=subprocess.PIPE, stdout=subprocess.PIPE, text=True) as session:
+        print(f"begin; lock {table}; select 'locked';", file=session.stdin, flush=True)
+        assert session.stdout.readline() == "locked\n"
+        yield wait_for_reader
 
 
 def wait_for_server():

@@ -9,7 +9,7 @@ import fractions
 import json
 import os
 
-from harness import call, fetch, running_server, sql
+from harness import call, fetch, locked, running_server, sql
 
 PARTS = int(os.environ.get("PARTS", 100_000))
 PARTS_PER_MACHINE = 100
@@ -175,6 +175,25 @@ def check_plan():
     assert plan["totals"] == [{"part_number": "SJ-40", "part_name": "Sealing jaw", "quantity": len(parts)}]
 
 
+def check_write_beside_stalled_plans():
+    """More plans are asked for than the server has connections, and a lock stops them halfway.
+    A machine that they've read can still be written to, and they all succeed afterward."""
+    customer = call("POST", "/customers", {"name": "Bakery"})["id"]
+    machine = call("POST", "/machines", {"serial": "B-1", "customer_id": customer, "condition": "dry"})["id"]
+    variant = call("POST", "/part-types/1/variants", {"supplier": "Adler", "revision": "B"})["id"]
+    call("POST", f"/machines/{machine}/parts",
+         {"at": "2020-01-01T00:00:00Z", "reading": 0, "position": "jaw", "variant_id": variant})
+
+    path = f"/customers/{customer}/service-plan?until=2021-01-01"
+    with concurrent.futures.ThreadPoolExecutor(20) as pool, locked("self_reading") as wait_for_reader:
+        plans = pool.map(lambda _: json.loads(fetch("GET", path, is_shown=False)), range(20))
+        wait_for_reader()
+        call("POST", f"/machines/{machine}/readings", {"at": "2020-02-01T00:00:00Z", "reading": 100})
+
+    # Those that had begun don't see the reading, and those that were waiting for their turn do.
+    assert {plan["unplanned"][0]["hours"] for plan in plans} == {0, 100}
+
+
 def call_beside_other_work(method, path, body):
     """Makes a long call, while engineers go on installing parts in other machines."""
     with concurrent.futures.ThreadPoolExecutor() as pool:
@@ -248,3 +267,4 @@ with running_server():
     check_longest_list("/customers/1/service-plan?until=9999-12-31")
     check_long_log()
     check_long_history()
+    check_write_beside_stalled_plans()

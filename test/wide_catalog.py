@@ -52,6 +52,7 @@ def fill_database(machines, types, revisions=2, conditions=8):
         select id, 'P' || n, variant_id, condition, pg_temp.at(0), 0, pg_temp.at(failed), failed,
           case when failed is not null then 'failure' end
         from planned;
+      update part set id = id * 10000000 where id % 10000 = 0;  -- Parts are read by ranges of ids.
       analyze machine, part_type, variant, entry, part;
       commit;
       alter table part enable trigger user;
