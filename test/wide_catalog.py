@@ -8,7 +8,7 @@ import functools
 import json
 import time
 
-from harness import fetch, running_server, sql, start_afresh
+from harness import call, fetch, running_server, sql, start_afresh
 
 UNTIL = "2003-01-01"
 DUE_LIST, PLAN = "due-parts", f"service-plan?until={UNTIL}"
@@ -146,6 +146,14 @@ def timed(route):
     return reply, seconds
 
 
+def ask_as_small_customer():
+    customer = int(sql("select max(customer_id) from machine"))
+    account = call("POST", "/accounts", {"name": "Greta", "role": "customer", "customer_id": customer})["id"]
+    token = call("POST", f"/accounts/{account}/token", {})["token"]
+    for route in [DUE_LIST, PLAN] * 10:
+        fetch("GET", f"/customers/{customer}/{route}", is_shown=False, token=token)
+
+
 def check_first_replies():
     with running_server():
         check_rows(*(json.loads(timed(route)[0]) for route in [DUE_LIST, PLAN]))
@@ -170,6 +178,7 @@ def check_any_catalog():
                 check_takes_under(route, 4 * seconds + 0.5)
 
 
-fill_database(machines=2005, types=5000)
-check_first_replies()
-check_any_catalog()
+if __name__ == "__main__":
+    fill_database(machines=2005, types=5000)
+    check_first_replies()
+    check_any_catalog()
