@@ -23,7 +23,7 @@ for types in [50, 1000]:
         assert max(times) < limit
 
         with running_server():
-            ask_as_small_customer()
+            ask_as_small_customer(route)
             again, times = ask_twelve_times(route)
         assert again == reply and max(times) < limit
         replies.append(json.loads(reply))

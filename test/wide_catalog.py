@@ -15,10 +15,11 @@ DUE_LIST, PLAN = "due-parts", f"service-plan?until={UNTIL}"
 
 
 def fill_database(machines, types, revisions=2, conditions=8):
-    """Each machine has run without a stop since 2000, when it got 100 parts. Customer 1 has the
-    first 2,000, customer 2 the next 200, and the others five each. Every part has a position of its
-    own, so the triggers that check that are left out, which saves most of the time."""
+    """Each machine has run without a stop since 2000, when it got 100 parts. Customer 1 has up to
+    2,000, customer 2 up to 200, and the last customer five. Every part has a position of its own,
+    so the triggers that check that are left out, which saves most of the time."""
     start_afresh()
+    large = min(2000, machines - 5)
     sql(f"""
       alter table part disable trigger user;
       begin;
@@ -33,7 +34,7 @@ def fill_database(machines, types, revisions=2, conditions=8):
       create function pg_temp.at(hours bigint) returns timestamptz language sql
         return timestamptz '2000-01-01Z' + hours * interval '1 hour';
       insert into machine (serial, customer_id, condition, hours, read_at)
-        select 'M-' || n, case when n <= 2000 then 1 when n <= 2200 then 2 else 3 + (n - 2201) / 5 end,
+        select 'M-' || n, case when n <= {large} then 1 when n <= 2200 then 2 else 3 + (n - 2201) / 5 end,
           'condition ' || n % {conditions}, hours, pg_temp.at(hours)
         from (select n, (random() * 30000)::bigint as hours from generate_series(1, {machines}) n) drawn order by n;
 
@@ -146,11 +147,11 @@ def timed(route):
     return reply, seconds
 
 
-def ask_as_small_customer():
+def ask_as_small_customer(route):
     customer = int(sql("select max(customer_id) from machine"))
     account = call("POST", "/accounts", {"name": "Greta", "role": "customer", "customer_id": customer})["id"]
     token = call("POST", f"/accounts/{account}/token", {})["token"]
-    for route in [DUE_LIST, PLAN] * 10:
+    for _ in range(10):
         fetch("GET", f"/customers/{customer}/{route}", is_shown=False, token=token)
 
 
@@ -159,23 +160,29 @@ def check_first_replies():
         check_rows(*(json.loads(timed(route)[0]) for route in [DUE_LIST, PLAN]))
 
 
-def check_takes_under(route, limit):
-    """It gets several tries, since other work on this machine can slow any one of them."""
-    assert any(timed(route)[1] < limit for _ in range(8)), (route, limit)
+def quick_reply(route, limit):
+    """The server has one connection, so each request meets whatever the earlier ones left there.
+    It gets three tries, since other work on this machine can slow any one of them."""
+    for _ in range(3):
+        with running_server(SQL_POOL="1"):
+            ask_as_small_customer(route)
+            replies, times = zip(*(timed(route) for _ in range(6)))
+        assert len(set(replies)) == 1
+        if max(times) < limit:
+            return json.loads(replies[0])
+    raise AssertionError((route, times, limit))
 
 
 def check_any_catalog():
-    """The same number of parts take about as long, in whichever way they're split into groups."""
+    """The same number of parts take about as long, in whichever way they're split into groups, and
+    whoever has asked before."""
     fill_database(machines=1000, types=1)
     with running_server():
         usual = {route: timed(route)[1] for route in [DUE_LIST, PLAN]}
 
     for types, revisions, conditions in [(1500, 2, 8), (1, 3000, 8), (10, 2, 1000)]:
         fill_database(1000, types, revisions, conditions)
-        check_first_replies()
-        with running_server():
-            for route, seconds in usual.items():
-                check_takes_under(route, 4 * seconds + 0.5)
+        check_rows(*(quick_reply(route, 4 * usual[route] + 0.5) for route in [DUE_LIST, PLAN]))
 
 
 if __name__ == "__main__":
