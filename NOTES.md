@@ -43,6 +43,7 @@
 - Suggested ages rest on every customer's parts. A customer is shown the age, but no table and no supplier.
 - Each row in a due list's or a plan's `parts` has `set_by`, with the `id`, `machine_id`, `serial`, `position` and `failed_at` of a part that was removed for a failure at exactly `replace_at_hours`. That part has the same type, supplier and revision, and the same condition unless `basis` is `all_conditions`. Of those in machines that the caller may see, it's the one with the latest `failed_at`, and then the lowest `id`. If there's none, `set_by` is null.
 - Reading a due list or a plan doesn't hold up a write, and neither fails because of the other. A table or a comparison is also true of one moment.
+- Neither a due list nor a plan takes much longer for the number of part types that its parts are of, or for having been asked for before, by anyone.
 - Names have 1 to 100 characters, with no space at either end. Two suppliers, conditions, part numbers, serials, positions in a machine or revisions from a supplier can't differ only in case, in how an accent is encoded, or by a no-break space, a soft hyphen or a space with no width. A supplier, condition or revision has to be given as it's listed, in a report's filter too.
 - On the survival table, the comparison, the due list and the plan, a query parameter that the route doesn't take gets 400, even if it's empty. The message names the first such one. That comes after 401 and 403, and before 404. Other routes ignore an unknown parameter. A filter or a `within_hours` that's empty is ignored.
 

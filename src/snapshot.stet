@@ -7,5 +7,10 @@ import server/db { Tx }
 // snapshots get a quarter of the connections at most, which leaves the rest to writes.
 pub fn run<R>(f: concurrent nonsaving fn(edit Tx) -> R fails Error allowing Reads) -> R {
   var no_stream = ()
-  db.long_snapshot(edit no_stream, (tx, _) => f(edit tx))
+  db.long_snapshot(edit no_stream, (tx, _) => {
+    // One customer has a few variants, and the next has thousands. After five uses of a statement,
+    // Postgres could keep one plan for all of them, which searches the whole list for every part.
+    _ = tx.one<Text?>("select set_config('plan_cache_mode', 'force_custom_plan', true)")
+    f(edit tx)
+  })
 }
