@@ -204,7 +204,7 @@ pub fn Guidance.limit_at(self, hours: Int) -> Limit? {
   if @fails_early and hours < limit.hours { none } else { limit }
 }
 
-// A group is assessed only once.
+// A group is assessed only once, and all conditions together only if a part may have to borrow.
 pub fn guidance_for(running: [RunningPart], cohorts: Cohorts) -> List<Guidance> {
   claim result.size == running.size
   claim every i, part in running {
@@ -262,13 +262,14 @@ pub fn guidance_for(running: [RunningPart], cohorts: Cohorts) -> List<Guidance> 
     }
 
     own = Group { variant_id: part.variant_id, condition: part.condition, policy: part.policy }
-    wider = Group { variant_id: part.variant_id, condition: none, policy: part.policy }
-    guidance.push(
-      Guidance(
-        known.get_or_insert_by(own, () => own.finding(cohorts)),
-        known.get_or_insert_by(wider, () => wider.finding(cohorts)),
-      )
-    )
+    finding = known.get_or_insert_by(own, () => own.finding(cohorts))
+    if finding.advice is :replace_at(hours) {
+      suggested = Limit { hours, basis: :same_condition }
+      guidance.push(Guidance { suggested, fails_early: false })
+    } else {
+      wider = Group { variant_id: part.variant_id, condition: none, policy: part.policy }
+      guidance.push(Guidance(finding, known.get_or_insert_by(wider, () => wider.finding(cohorts))))
+    }
   }
 
   guidance
