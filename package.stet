@@ -8,7 +8,7 @@ limits src/main.stet
   // One file says which rows a statement can reach. Plain SQL can reach any (stet doc POSTGRES).
   only src/access may use server/tables
   only src/logbook may use src/access.editable_entries
-  only src/fleet may use src/access.whole_fleet
+  only src/fleet may use src/access.whole_fleet, src/access.fleet_hours
   nobody may use db.unchecked
 
   // Self-readings serve plans alone.

@@ -13,7 +13,7 @@ import server/tables
 import server/verbs { NoDatabase }
 import ./due { RunningPart }
 import ./failures { FailedPart }
-import ./fleet { FleetPart }
+import ./fleet { FleetMachine, FleetPart }
 import ./self_readings { LatestEntry }
 import ./usage { Base }
 
@@ -332,13 +332,15 @@ pub fn visible_failed_parts(viewer: Viewer) -> sql.Rows<FailedPart> {
     """
 }
 
-// Every customer's parts, without saying whose they are. A customer's due dates rest on all of
-// them, so any caller may have this, and package.stet keeps it for fleet.stet. Every part has a
-// machine, but a left join lets Postgres skip them if their hours aren't asked for.
+// Every customer's parts and machines, without saying whose they are. A customer's due dates rest
+// on all of them, so any caller may have these two, and package.stet keeps them for fleet.stet.
 pub fn whole_fleet(_: Viewer) -> sql.Rows<FleetPart> {
   """
-    select part.id, part.variant_id, part.condition, part.installed_hours, part.removed_hours,
-      part.removal_reason, machine.hours as machine_hours
-    from {Parts.rows()} left join {Machines.rows()} on machine.id = part.machine_id
+    select id, machine_id, variant_id, condition, installed_hours, removed_hours, removal_reason
+    from {Parts.rows()}
     """
+}
+
+pub fn fleet_hours(_: Viewer) -> sql.Rows<FleetMachine> {
+  "select id, hours from {Machines.rows()}"
 }

@@ -8,34 +8,46 @@ import ./life { Life, Span }
 // They're kept by variant and then by condition, so that finding a group's takes no search.
 pub type Cohorts = Map<Int, Map<Text, List<Life>>>
 
-pub data Observation is Row { variant_id: Int, condition: Text, span: Span, machine_hours: Int? }
+pub data Observation is Row { machine_id: Int, variant_id: Int, condition: Text, span: Span }
 pub data FleetPart is Row { id: Int, observation: Observation }
+pub data FleetMachine is Row { id: Int, hours: Int? }
+
+// By machine. One whose log is empty has none.
+type Hours = Map<Int, Int?>
 
 // No more of the parts' rows than this are in memory at a time.
 const batch_size = 100_000
 
 // Reads the parts of some variants, in one working condition or in all of them.
 pub fn load(edit tx: Tx, viewer: Viewer, variant_ids: [Int], condition: Str? = none) -> Cohorts {
-  all = access.whole_fleet(viewer)
+  (all, machines) = (access.whole_fleet(viewer), access.fleet_hours(viewer))
   var parts = all.where("variant_id = any({variant_ids})")
   if condition is some(name) { parts = parts.where("condition = {name}") }
 
   var cohorts = Cohorts()
   if tx.one<Int>("select variant_id from {parts} limit 1 offset {batch_size}") is none {
-    add_parts(edit cohorts, tx.all<Observation>("select * from {parts}"))
+    few = tx.all<Observation>("select * from {parts}")
+    ids = Set.of(few.map(part => part.machine_id)).keys()
+    add_parts(edit cohorts, few, load_hours(edit tx, machines.where("id = any({ids})")))
     return cohorts
   }
 
-  // Each batch is a range of ids. Paging with `order by` and `limit` takes over twice as long.
+  // Each batch is a range of ids. Paging with `order by` and `limit` takes over twice as long, and
+  // a join would read the machines again for each batch.
+  hours = load_hours(edit tx, machines)
   var next = tx.one<Int>("select id from {all} order by id limit 1")
   while next is some(first) {
     end = first + batch_size
     batch = tx.all<Observation>("select * from {parts} where id >= {first} and id < {end}")
-    add_parts(edit cohorts, batch)
+    add_parts(edit cohorts, batch, hours)
     next = tx.one<Int>("select id from {all} where id >= {end} order by id limit 1")
   }
 
   cohorts
+}
+
+fn load_hours(edit tx: Tx, machines: sql.Rows<FleetMachine>) -> Hours {
+  Map.of(tx.all<FleetMachine>("select * from {machines}"), machine => (machine.id, machine.hours))
 }
 
 pub spec fn lives_in(cohorts: Cohorts, variant_id: Int, condition: Text) -> [Life] {
@@ -43,24 +55,28 @@ pub spec fn lives_in(cohorts: Cohorts, variant_id: Int, condition: Text) -> [Lif
   if by_condition.get(condition) is some(lives) { lives } else { [] }
 }
 
-fn Observation.life(self) -> Life {
-  @span.life(@machine_hours else panic("an installation is a reading"))
+fn Observation.life(self, hours: Hours) -> Life {
+  machine_hours = hours.get(@machine_id) else panic("each part's machine was read")
+  @span.life(machine_hours else panic("an installation is a reading"))
 }
 
-spec fn Observation.has_life(self, life: Life) -> Bool {
-  (@span.removed_hours else @machine_hours) == some(@span.installed_hours + life.hours)
+spec fn Observation.has_life(self, life: Life, hours: Hours) -> Bool {
+  machine_hours = hours.get(@machine_id) else return false
+  (@span.removed_hours else machine_hours) == some(@span.installed_hours + life.hours)
     and (life.outcome is :failed) == (@span.removal_reason is some(:failure))
     and (life.outcome is :running) == (@span.removal_reason is none)
 }
 
-fn add_parts(edit cohorts: Cohorts, parts: [Observation]) {
+fn add_parts(edit cohorts: Cohorts, parts: [Observation], hours: Hours) {
   // Each part goes into its own cohort, once, and those that were there stay.
   claim every variant_id: Int {
     every condition: Text {
       every life: Life {
         lives_in(cohorts, variant_id, condition).count_of(life)
           == lives_in(old cohorts, variant_id, condition).count_of(life) + parts.count(part => {
-            part.variant_id == variant_id and part.condition == condition and part.has_life(life)
+            part.variant_id == variant_id
+              and part.condition == condition
+              and part.has_life(life, hours)
           })
       }
     }
@@ -68,7 +84,7 @@ fn add_parts(edit cohorts: Cohorts, parts: [Observation]) {
 
   for part in parts {
     edit by_condition = cohorts.get_or_insert(part.variant_id, Map())
-    by_condition.get_or_insert(part.condition, []).push(part.life())
+    by_condition.get_or_insert(part.condition, []).push(part.life(hours))
   }
 }
 
