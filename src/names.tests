@@ -2,7 +2,7 @@
 import json
 import keys
 import server/scenarios
-import ./scenes { add_past_part, admin, install_part, with_field }
+import ./scenes { add_past_part, admin, install_part, log_reading, on, with_field }
 
 with scenarios
 with keys.Keys, keys.KeyChecks = scenes.test_keys()
@@ -69,5 +69,49 @@ test "nor does another spelling let a second part in and out at one moment" {
     expect_once(spelling => {
       add_past_part(field.engineer, from: (0, 0), to: (0, 0), position: spelling).status()
     })
+  })
+}
+
+test "a failure in Schweißbacke isn't counted again in SCHWEISSBACKE" {
+  with_field(field => {
+    ann = field.engineer
+    from = (on("2025-01-01"), 0)
+    to = (on("2025-03-01"), 1000)
+    for n in 1..=9 { _ = install_part(ann, on("2025-01-01"), 0, "jaw {n}") }
+    _ = log_reading(ann, on("2025-10-01"), 3500)
+    expect add_past_part(ann, from, to, position: "Schweißbacke").text_at("position")
+      == "Schweißbacke"
+    expect add_past_part(ann, from, to, position: "SCHWEISSBACKE").status() == 409
+
+    report = field.analyst.get("/part-types/1/survival")
+    expect report.int_at("summary.parts") == 10 and report.int_at("summary.failed") == 1
+    expect report.json_at("summary.suggestion.replace_at_hours") == "null"
+    expect field.customer.get("/customers/1/due-parts").int_at("parts.size") == 0
+
+    expect field.analyst.post("/suppliers", `{"name":"Weiß"}`).status() == 201
+    expect field.analyst.post("/suppliers", `{"name":"WEISS"}`).status() == 409
+  })
+}
+
+test "characters that can't be seen open no second position, and a new one has no line break" {
+  with_field(field => {
+    cases: [(Str, Int)] = [
+      ("left jaw", 201),
+      ("Auflage", 201),
+      ("ΟΔΟΣ", 201),
+      ("Düse", 201),
+      ("left jaw \u{200b}", 409),
+      ("left jaw\u{a0}\u{200b}", 409),
+      ("\u{feff} left jaw", 409),
+      ("Auf\u{200c}lage", 409),
+      ("οδος", 409),
+      ("left\njaw", 400),
+      ("left\tjaw", 400),
+      ("\u{200b}", 400),
+      ("Duese", 201),
+    ]
+    for (position, status) in cases {
+      expect install_part(field.engineer, on("2025-01-01"), 0, position).status() == status
+    }
   })
 }
