@@ -6,7 +6,7 @@
 3. Replacing an hour meter never resets a part's age, and no reading makes a part younger.
 4. No replacement age is suggested beyond the point where too few parts remain under observation.
 5. A customer sees only their own machines and parts. They're never told of a failure in another customer's machine, or that one is withheld.
-6. No part is counted twice: a position holds one part at a time, and a part is removed once. A part that's logged together with its removal is counted once, however often it's sent.
+6. No part is counted twice: a position holds one part at a time, and a part is removed once. A part that's logged together with its removal is counted once, however often it's sent. Writing its position in capitals, or with characters that are ignored, makes no difference.
 7. No part is promised hours up to an age that the parts in its own condition contradict.
 8. A part that has reached its suggested age, borrowed or not, is on its owner's due list.
 9. No self-reading or forecast changes a log, a table, a suggested age or a due list. Nor does a self-reading stand in the way of a change to a log.
@@ -44,7 +44,8 @@
 - Each row in a due list's or a plan's `parts` has `set_by`, with the `id`, `machine_id`, `serial`, `position` and `failed_at` of a part that was removed for a failure at exactly `replace_at_hours`. That part has the same type, supplier and revision, and the same condition unless `basis` is `all_conditions`. Of those in machines that the caller may see, it's the one with the latest `failed_at`, and then the lowest `id`. If there's none, `set_by` is null.
 - Reading a due list or a plan doesn't hold up a write, and neither fails because of the other. A table or a comparison is also true of one moment.
 - Neither a due list nor a plan takes much longer for the number of part types that its parts are of, or for having been asked for before, by anyone.
-- Names have 1 to 100 characters, with no space at either end. Two suppliers, conditions, part numbers, serials, positions in a machine or revisions from a supplier can't differ only in case, in how an accent is encoded, or by a no-break space, a soft hyphen or a space with no width. A supplier, condition or revision has to be given as it's listed, in a report's filter too.
+- Names have 1 to 100 characters, with no space at either end. Two suppliers, conditions, part numbers, serials, positions in a machine or revisions from a supplier can't differ only in case, in how an accent is encoded, by a no-break space or by ignored characters. Letters that have the same capital are one, so ß is ss, ς is σ and ı is i. A supplier, condition or revision has to be given as it's listed, in a report's filter too.
+- The ignored characters are the soft hyphen, U+200B to U+200F, U+2060 and U+FEFF, and spaces of any kind that are left at either end once those are gone. A name is still shown as it was given.
 - On the survival table, the comparison, the due list and the plan, a query parameter that the route doesn't take gets 400, even if it's empty. The message names the first such one. That comes after 401 and 403, and before 404. Other routes ignore an unknown parameter. A filter or a `within_hours` that's empty is ignored.
 
 ### Self-readings and plans

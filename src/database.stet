@@ -292,5 +292,158 @@ pub Migrations is db.Schema {
           reading bigint not null)
         """,
     ),
+
+    // This takes over from name_key, which stays for a build that's still serving. It also drops
+    // U+200C to U+200F, and then any kind of space at either end. Going by way of capitals makes ς
+    // a σ, and a change of case can leave an accent to be composed again.
+    db.step(
+      "create_folded_name",
+      """
+        create function folded_name(name text) returns text language sql immutable parallel safe
+        return normalize(replace(lower(upper(normalize(btrim(translate(name,
+          U&'\\00A0\\202F\\00AD\\200B\\200C\\200D\\200E\\200F\\2060\\FEFF', '  '),
+          U&' \\1680\\2000\\2001\\2002\\2003\\2004\\2005\\2006\\2007\\2008\\2009\\200A\\205F\\3000'
+          )))), 'ß', 'ss'))
+        """,
+    ),
+    db.step(
+      "supplier_once_by_folded_name",
+      """
+        drop index supplier_once;
+        create unique index supplier_once on supplier (folded_name(name))
+        """,
+    ),
+    db.step(
+      "condition_once_by_folded_name",
+      """
+        drop index condition_once;
+        create unique index condition_once on condition (folded_name(name))
+        """,
+    ),
+    db.step(
+      "part_type_once_by_folded_name",
+      """
+        drop index part_type_once;
+        create unique index part_type_once on part_type (folded_name(number))
+        """,
+    ),
+    db.step(
+      "variant_once_by_folded_name",
+      """
+        drop index variant_once;
+        create unique index variant_once on variant (part_type_id, supplier, folded_name(revision))
+        """,
+    ),
+    db.step(
+      "machine_once_by_folded_name",
+      """
+        drop index machine_once;
+        create unique index machine_once on machine (folded_name(serial))
+        """,
+    ),
+    db.step(
+      "index_part_by_folded_position",
+      """
+        create index concurrently if not exists part_by_folded_position
+          on part (machine_id, folded_name(position))
+        """,
+    ),
+
+    // The four rules about positions again, each with folded_name spelled out.
+    db_rules.on_insert(
+      "first_folded_place_is_free",
+      "part",
+      """
+        not exists (
+          select 1 from part this, part other
+          where this.id = new.id
+            and other.machine_id = new.machine_id
+            and normalize(replace(lower(upper(normalize(btrim(translate(other.position,
+              U&'\\00A0\\202F\\00AD\\200B\\200C\\200D\\200E\\200F\\2060\\FEFF', '  '),
+              U&' \\1680\\2000\\2001\\2002\\2003\\2004\\2005\\2006\\2007\\2008\\2009\\200A\\205F\\3000'
+              )))), 'ß', 'ss')) = normalize(replace(lower(upper(normalize(btrim(translate(new.position,
+              U&'\\00A0\\202F\\00AD\\200B\\200C\\200D\\200E\\200F\\2060\\FEFF', '  '),
+              U&' \\1680\\2000\\2001\\2002\\2003\\2004\\2005\\2006\\2007\\2008\\2009\\200A\\205F\\3000'
+              )))), 'ß', 'ss'))
+            and other.id <> this.id
+            and other.installed_at < coalesce(this.removed_at, 'infinity')
+            and this.installed_at < coalesce(other.removed_at, 'infinity'))
+        """,
+      position_taken,
+    ),
+    db_rules.on_update(
+      "new_folded_place_is_free",
+      "part",
+      """
+        (old.machine_id, old.position, old.installed_at, old.removed_at)
+          is not distinct from (new.machine_id, new.position, new.installed_at, new.removed_at)
+        or not exists (
+          select 1 from part this, part other
+          where this.id = new.id
+            and other.machine_id = new.machine_id
+            and normalize(replace(lower(upper(normalize(btrim(translate(other.position,
+              U&'\\00A0\\202F\\00AD\\200B\\200C\\200D\\200E\\200F\\2060\\FEFF', '  '),
+              U&' \\1680\\2000\\2001\\2002\\2003\\2004\\2005\\2006\\2007\\2008\\2009\\200A\\205F\\3000'
+              )))), 'ß', 'ss')) = normalize(replace(lower(upper(normalize(btrim(translate(new.position,
+              U&'\\00A0\\202F\\00AD\\200B\\200C\\200D\\200E\\200F\\2060\\FEFF', '  '),
+              U&' \\1680\\2000\\2001\\2002\\2003\\2004\\2005\\2006\\2007\\2008\\2009\\200A\\205F\\3000'
+              )))), 'ß', 'ss'))
+            and other.id <> this.id
+            and other.installed_at < coalesce(this.removed_at, 'infinity')
+            and this.installed_at < coalesce(other.removed_at, 'infinity'))
+        """,
+      position_taken,
+    ),
+    db_rules.on_insert(
+      "first_folded_moment_is_free",
+      "part",
+      """
+        not exists (
+          select 1 from part this, part other
+          where this.id = new.id
+            and this.removed_at = this.installed_at
+            and other.machine_id = new.machine_id
+            and normalize(replace(lower(upper(normalize(btrim(translate(other.position,
+              U&'\\00A0\\202F\\00AD\\200B\\200C\\200D\\200E\\200F\\2060\\FEFF', '  '),
+              U&' \\1680\\2000\\2001\\2002\\2003\\2004\\2005\\2006\\2007\\2008\\2009\\200A\\205F\\3000'
+              )))), 'ß', 'ss')) = normalize(replace(lower(upper(normalize(btrim(translate(new.position,
+              U&'\\00A0\\202F\\00AD\\200B\\200C\\200D\\200E\\200F\\2060\\FEFF', '  '),
+              U&' \\1680\\2000\\2001\\2002\\2003\\2004\\2005\\2006\\2007\\2008\\2009\\200A\\205F\\3000'
+              )))), 'ß', 'ss'))
+            and other.id <> this.id
+            and other.installed_at = this.installed_at
+            and other.removed_at = this.installed_at)
+        """,
+      moment_taken,
+    ),
+    db_rules.on_update(
+      "new_folded_moment_is_free",
+      "part",
+      """
+        (old.machine_id, old.position, old.removal_reason)
+          is not distinct from (new.machine_id, new.position, new.removal_reason)
+        or not exists (
+          select 1 from part this, part other
+          where this.id = new.id
+            and this.removed_at = this.installed_at
+            and other.machine_id = new.machine_id
+            and normalize(replace(lower(upper(normalize(btrim(translate(other.position,
+              U&'\\00A0\\202F\\00AD\\200B\\200C\\200D\\200E\\200F\\2060\\FEFF', '  '),
+              U&' \\1680\\2000\\2001\\2002\\2003\\2004\\2005\\2006\\2007\\2008\\2009\\200A\\205F\\3000'
+              )))), 'ß', 'ss')) = normalize(replace(lower(upper(normalize(btrim(translate(new.position,
+              U&'\\00A0\\202F\\00AD\\200B\\200C\\200D\\200E\\200F\\2060\\FEFF', '  '),
+              U&' \\1680\\2000\\2001\\2002\\2003\\2004\\2005\\2006\\2007\\2008\\2009\\200A\\205F\\3000'
+              )))), 'ß', 'ss'))
+            and other.id <> this.id
+            and other.installed_at = this.installed_at
+            and other.removed_at = this.installed_at)
+        """,
+      moment_taken,
+    ),
+    db_rules.drop("first_place_is_free"),
+    db_rules.drop("new_place_is_free"),
+    db_rules.drop("first_moment_is_free"),
+    db_rules.drop("new_moment_is_free"),
+    db.step("drop_part_by_key", "drop index concurrently if exists part_by_key"),
   ]
 }

@@ -178,3 +178,54 @@ test "an upgrade keeps two parts that share one moment, and their log can still 
     expect add_past_part(admin, from: (11, 50), to: (11, 50)).status() == 409
   })
 }
+
+const before_folded_names = 30  // up to create_self_reading
+
+const one_of_each: Sql = """
+  insert into customer (name) values ('Dairy');
+  insert into condition (name) values ('naß');
+  insert into supplier (name) values ('Weiß');
+  insert into part_type (number, name) values ('Fuß', 'Foot');
+  insert into variant (part_type_id, supplier, revision) values (1, 'Weiß', 'groß');
+  with added as (insert into machine (serial, customer_id, condition, hours, read_at)
+    values ('Straße 1', 1, 'naß', 0, '2020-01-01Z'))
+  insert into entry (machine_id, at, reading, uncounted_hours, machine_hours, logged_by)
+    values (1, '2020-01-01Z', 0, 0, 0, 1)
+  """
+
+test "an upgrade won't start while two stored names have become one, and names their table" {
+  clashes: [(Str, Sql)] = [
+    ("supplier", "insert into supplier (name) values ('WEISS')"),
+    ("condition", "insert into condition (name) values ('nass')"),
+    ("part_type", "insert into part_type (number, name) values ('FUSS', 'Foot')"),
+    (
+      "variant",
+      "insert into variant (part_type_id, supplier, revision) values (1, 'Weiß', 'gross')",
+    ),
+    (
+      "machine",
+      "insert into machine (serial, customer_id, condition) values ('Strasse 1', 1, 'naß')",
+    ),
+  ]
+  (table_name, clash) = clashes[each(0..clashes.size)]
+  earlier = Migrations.steps[..before_folded_names]
+  test_db.run(main.main, earlier, autostart: false, inserts: [one_of_each, clash], scene: () => {
+    ended = scenarios.run_command("")
+    expect ended.exit_code == 2 and ended.stderr.contains("{table_name}_once")
+  })
+}
+
+test "of two stored parts that now share a position, one has to go before the other is removed" {
+  two_parts: Sql = """
+    insert into part (machine_id, position, variant_id, condition, installed_at, installed_hours)
+    values (1, 'Stößel', 1, 'naß', '2020-01-01Z', 0), (1, 'STÖSSEL', 1, 'naß', '2020-01-01Z', 0)
+    """
+  earlier = Migrations.steps[..before_folded_names]
+  test_db.run(main.main, earlier, inserts: [one_of_each, two_parts], scene: () => {
+    admin = scenes.admin()
+    expect scenes.replace_meter(admin, day: -10, reading: 30, new_reading: 0).status() == 201
+    expect scenes.remove_part(admin, 1, day: 10, reading: 50).status() == 409
+    expect admin.delete("/parts/2").status() == 204
+    expect scenes.remove_part(admin, 1, day: 10, reading: 50).text_at("position") == "Stößel"
+  })
+}

@@ -35,7 +35,7 @@ data Filter is http.Query { customer_id: Int? = none, serial: Name? = none }
 fn list_machines(viewer: Viewer, filter: Filter, paging: Paging) -> Page<Machine> {
   var rows = access.visible_machines(viewer)
   if filter.customer_id is some(id) { rows = rows.where("customer_id = {id}") }
-  if filter.serial is some(serial) { rows = rows.where("name_key(serial) = name_key({serial})") }
+  if filter.serial is some(serial) { rows = rows.where("folded_name(serial) = folded_name({serial})") }
   db.page<Machine>(rows, "id", paging.page())
 }
 
