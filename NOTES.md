@@ -46,6 +46,7 @@
 - Neither a due list nor a plan takes much longer for the number of part types that its parts are of, or for having been asked for before, by anyone.
 - Names have 1 to 100 characters, with no space at either end. Two suppliers, conditions, part numbers, serials, positions in a machine or revisions from a supplier can't differ only in case, in how an accent is encoded, by a no-break space or by ignored characters. Letters that have the same capital are one, so ß is ss, ς is σ and ı is i. A supplier, condition or revision has to be given as it's listed, in a report's filter too.
 - The ignored characters are the soft hyphen, U+200B to U+200F, U+2060 and U+FEFF, and spaces of any kind that are left at either end once those are gone. A name is still shown as it was given.
+- A new name of any kind gets 400 if it has only ignored characters, or has a line break, a tab or another control character. A stored one stays usable: it can be referred to, a machine can keep its serial, and a position that a machine's parts already have can take another, if it's spelled just as it's stored.
 - On the survival table, the comparison, the due list and the plan, a query parameter that the route doesn't take gets 400, even if it's empty. The message names the first such one. That comes after 401 and 403, and before 404. Other routes ignore an unknown parameter. A filter or a `within_hours` that's empty is ignored.
 
 ### Self-readings and plans

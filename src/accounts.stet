@@ -10,7 +10,7 @@ import server/row_ids { Id }
 import server/verbs { Verbs }
 import ./access { Accounts, Admin, Role }
 import ./customers
-import ./inputs { Name, Paging }
+import ./inputs { NewName, Paging }
 
 pub fn add_routes(edit router: http.Router<Text>) {
   router.read("GET /accounts", list_accounts)
@@ -29,7 +29,7 @@ fn list_accounts(admin: Admin, paging: Paging) -> Page<Account> {
   db.page<Account>(access.editable_accounts(admin), "id", paging.page())
 }
 
-data NewAccount is Json { name: Name, role: Role, customer_id: Int? = none }
+data NewAccount is Json { name: NewName, role: Role, customer_id: Int? = none }
 
 fn add_account(admin: Admin, edit tx: Tx, new: NewAccount) -> Created<Account> {
   error.check(

@@ -9,7 +9,7 @@ import server/row_ids { Id }
 import server/verbs { Verbs }
 import ./access { Analyst, Conditions, Employee, PartTypes, Suppliers, Variants }
 import ./advice { Policy }
-import ./inputs { Name, Paging }
+import ./inputs { Name, NewName, Paging }
 
 pub fn add_routes(edit router: http.Router<Text>) {
   router.read("GET /suppliers", list_suppliers)
@@ -25,7 +25,7 @@ pub fn add_routes(edit router: http.Router<Text>) {
 
 // ## Suppliers and working conditions
 
-data NewName is Json { name: Name }
+data Listing is Json { name: NewName }
 data Supplier is Json, Row { id: Id<Suppliers>, name: Text }
 data Condition is Json, Row { id: Id<Conditions>, name: Text }
 
@@ -33,7 +33,7 @@ fn list_suppliers(employee: Employee, paging: Paging) -> Page<Supplier> {
   db.page<Supplier>(access.suppliers(employee), "id", paging.page())
 }
 
-fn add_supplier(analyst: Analyst, edit tx: Tx, new: NewName) -> Created<Supplier> {
+fn add_supplier(analyst: Analyst, edit tx: Tx, new: Listing) -> Created<Supplier> {
   added = tx.execute_one<Supplier>("""
     insert into {access.editable_suppliers(analyst)} (name) values ({new.name})
     on conflict do nothing returning *
@@ -45,7 +45,7 @@ fn list_conditions(employee: Employee, paging: Paging) -> Page<Condition> {
   db.page<Condition>(access.conditions(employee), "id", paging.page())
 }
 
-fn add_condition(analyst: Analyst, edit tx: Tx, new: NewName) -> Created<Condition> {
+fn add_condition(analyst: Analyst, edit tx: Tx, new: Listing) -> Created<Condition> {
   added = tx.execute_one<Condition>("""
     insert into {access.editable_conditions(analyst)} (name) values ({new.name})
     on conflict do nothing returning *
@@ -69,7 +69,7 @@ fn already_listed() -> error.Error {
 
 // ## Part types
 
-data NewPartType is Json { number: Name, name: Name }
+data NewPartType is Json { number: NewName, name: NewName }
 pub data PartType is Json, Row { id: Id<PartTypes>, number: Text, name: Text, policy: Policy }
 
 fn list_part_types(employee: Employee, paging: Paging) -> Page<PartType> {
@@ -99,7 +99,7 @@ pub fn find_part_type(edit tx: Tx, employee: Employee, id: Int) -> PartType {
 // ## Variants
 // A variant is one revision of a part type, from one supplier.
 
-data NewVariant is Json { supplier: Name, revision: Name }
+data NewVariant is Json { supplier: Name, revision: NewName }
 data Variant is Json, Row { id: Id<Variants>, part_type_id: Int, supplier: Text, revision: Text }
 
 fn list_variants(employee: Employee, edit tx: Tx, id: Int, paging: Paging) -> Page<Variant> {

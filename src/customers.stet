@@ -8,14 +8,14 @@ import server/row
 import server/row_ids { Id }
 import server/verbs { Verbs }
 import ./access { Admin, Customers, Employee, Viewer }
-import ./inputs { Name, Paging }
+import ./inputs { NewName, Paging }
 
 pub fn add_routes(edit router: http.Router<Text>) {
   router.read("GET /customers", list_customers)
   router.change("POST /customers", add_customer)
 }
 
-data NewCustomer is Json { name: Name }
+data NewCustomer is Json { name: NewName }
 data Customer is Json, Row { id: Id<Customers>, name: Text }
 
 fn list_customers(viewer: Viewer, paging: Paging) -> Page<Customer> {

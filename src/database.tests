@@ -1,4 +1,5 @@
 import error
+import json
 import keys
 import sql
 import server/scenarios
@@ -227,5 +228,38 @@ test "of two stored parts that now share a position, one has to go before the ot
     expect scenes.remove_part(admin, 1, day: 10, reading: 50).status() == 409
     expect admin.delete("/parts/2").status() == 204
     expect scenes.remove_part(admin, 1, day: 10, reading: 50).text_at("position") == "Stößel"
+  })
+}
+
+test "a stored name stays usable, even if it wouldn't do as a new one" {
+  name = each("left\njaw", "\u{200b}")
+  inserts: [Sql] = [
+    one_of_each,
+    "insert into condition (name) values ({name})",
+    "insert into supplier (name) values ({name})",
+    "update variant set supplier = {name}, revision = {name}",
+    "update machine set serial = {name}, condition = {name}",
+    """
+      insert into part (machine_id, position, variant_id, condition, installed_at, installed_hours)
+      values (1, {name}, 1, {name}, '2020-01-01Z', 0)
+      """,
+  ]
+  test_db.run(main.main, Migrations.steps[..before_folded_names], inserts: inserts, scene: () => {
+    (admin, encoded) = (scenes.admin(), name.percent_encode())
+    expect admin.get("/machines?serial={encoded}").text_at("items.0.serial") == name
+    expect admin.patch("/machines/1", `{"customer_id":1}`).status() == 200
+    expect admin.patch("/machines/1", json.object().put("serial", name).finish()).status() == 200
+    variant = json.object().put("supplier", name).put("revision", "B").finish()
+    expect admin.post("/part-types/1/variants", variant).status() == 201
+
+    expect scenes.remove_part(admin, 1, day: 10, reading: 50).status() == 200
+    successor = scenes.on_day(10, 50).put("position", name).put("condition", name)
+    expect admin.post("/machines/1/parts", successor.put("variant_id", 1).finish()).status() == 201
+    filter = "supplier={encoded}&revision={encoded}&condition={encoded}"
+    expect admin.get("/part-types/1/survival?{filter}").int_at("summary.parts") == 2
+
+    // In another machine, it would be a new position.
+    other = add_machine("M-2", condition: name)
+    expect install_part(admin, 0, 0, name, machine: other).status() == 400
   })
 }

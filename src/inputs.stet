@@ -14,6 +14,29 @@ pub type Name = Text
   where 1 <= it.char_count() <= 100 and unicode.trim(it) == it,
     "must have 1 to 100 characters, with no space at either end"
 
+// A name that's about to be stored for the first time. Those from before this rule may break it, so
+// an input that refers to a stored name is a plain Name.
+pub type NewName = Name
+  where is_legible(it), "can't be blank, or have a line break, a tab or a control character"
+
+// For a field that may hold either, once it turns out to be new.
+pub fn check_new_name(field: Str, name: Name) {
+  _ = error.check_field(
+    field,
+    NewName.of(name),
+    "can't be blank, or have a line break, a tab or a control character",
+  )
+}
+
+// The database's folded_name drops these.
+const ignored: Str = "\u{ad}\u{200b}\u{200c}\u{200d}\u{200e}\u{200f}\u{2060}\u{feff}"
+
+fn is_legible(name: Str) -> Bool {
+  kinds = name.char_list().filter(c => not ignored.contains("{c}")).map(c => unicode.category(c))
+  kinds.any(kind => kind is not :space_separator)
+    and not kinds.any(kind => kind is :control | :line_separator | :paragraph_separator)
+}
+
 // Reads a query that may only have T's names. The library would ignore any other, so a misspelled
 // filter would give the answer to another question.
 pub fn exact_query<T: http.Query + http.Input>(request: http.Request, query: http.Later<T>) -> T {

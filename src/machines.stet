@@ -35,7 +35,10 @@ data Filter is http.Query { customer_id: Int? = none, serial: Name? = none }
 fn list_machines(viewer: Viewer, filter: Filter, paging: Paging) -> Page<Machine> {
   var rows = access.visible_machines(viewer)
   if filter.customer_id is some(id) { rows = rows.where("customer_id = {id}") }
-  if filter.serial is some(serial) { rows = rows.where("folded_name(serial) = folded_name({serial})") }
+  if filter.serial is some(serial) {
+    rows = rows.where("folded_name(serial) = folded_name({serial})")
+  }
+
   db.page<Machine>(rows, "id", paging.page())
 }
 
@@ -46,6 +49,7 @@ pub fn find(viewer: Viewer, edit tx: Tx, id: Int) -> Machine {
 data Details is Json, Row { serial: Name, customer_id: Int, condition: Name }
 
 fn add_machine(engineer: Engineer, edit tx: Tx, new: Details) -> Created<Machine> {
+  inputs.check_new_name("serial", new.serial)
   check_details(edit tx, engineer, new)
   added = tx.execute_one<Machine>("""
     insert into {access.editable_machines(engineer)} (serial, customer_id, condition)
@@ -60,6 +64,7 @@ fn change_machine(engineer: Engineer, edit tx: Tx, id: Int, patch: http.Patch<De
   machines = access.editable_machines(engineer)
   before = error.found(tx.find_for_update<Editable>(machines, id))
   details = patch.applied_to(before.details)
+  if details.serial != before.details.serial { inputs.check_new_name("serial", details.serial) }
   check_details(edit tx, engineer, details)
   tx.save(machines, before, Editable { id, details })
   find(engineer.employee.viewer, edit tx, id)

@@ -105,6 +105,7 @@ data Installation is Json {
 fn install(engineer: Engineer, edit tx: Tx, id: Int, new: Installation) -> Created<Part> {
   turn = access.take_turn(edit tx, engineer, id)
   machine = machines.find(engineer.employee.viewer, edit tx, id)
+  check_position(edit tx, turn, new.position)
   condition = new.condition else machine.condition
   catalog.check_condition(edit tx, engineer.employee, condition)
   catalog.check_variant(edit tx, engineer.employee, new.variant_id)
@@ -119,6 +120,14 @@ fn install(engineer: Engineer, edit tx: Tx, id: Int, new: Installation) -> Creat
 
   if new.removal is some(removal) { record_removal(edit tx, turn, part_id, removal) }
   Created(show_part(engineer.employee, edit tx, part_id))
+}
+
+// A position that the machine already has stays usable, even if it wouldn't do as a new name.
+fn check_position(edit tx: Tx, turn: Turn, position: Name) {
+  inputs.check_new_name("position", position) catch unfit {
+    stored = tx.all<Text>("select distinct position from {access.editable_parts(turn)}")
+    if not stored.has(position) { fail unfit }
+  }
 }
 
 fn take_turn_for_part(edit tx: Tx, engineer: Engineer, id: Int) -> Turn {
