@@ -47,3 +47,59 @@ test "a correction that swaps two entries is told which time is taken, and chang
     expect ann.get("/machines/1/log").body == before
   })
 }
+
+test "whichever write would run a meter backward, its sender is given each remedy that they have" {
+  with_field(field => {
+    ann = field.engineer
+    _ = install_part(ann, day: 0, reading: 500)
+    _ = scenes.replace_meter(ann, day: 10, reading: 600, new_reading: 0)
+    _ = log_reading(ann, day: 20, reading: 100)
+    for reply in [
+      log_reading(ann, day: 30, reading: 50),
+      log_reading(ann, day: 15, reading: 110),
+      scenes.replace_meter(ann, day: 30, reading: 50, new_reading: 0),
+      install_part(ann, day: 30, reading: 50, position: "belt"),
+      scenes.add_past_part(ann, from: (20, 100), to: (30, 50), position: "belt"),
+      scenes.remove_part(ann, 1, day: 30, reading: 50),
+      ann.patch("/machines/1/log", `{"entries":[{"id":2,"reading":400}]}`),
+      ann.delete("/machines/1/log/2"),
+    ] {
+      expect reply.text_at("code") == "meter_runs_backward"
+      expect_refusal(reply, ["corrected or withdrawn", "meter was replaced, log that"])
+    }
+
+    for sender in [field.customer, ann] {
+      reply = send_self_reading(sender, day: 30, reading: 50)
+      expect_refusal(reply, ["check the reading", "tell an engineer", "replaced", "log is wrong"])
+      expect not reply.contains("log that") and not reply.contains("withdraw")
+    }
+  })
+}
+
+test "any two moves are refused just if one meets another entry, and then that time is given" {
+  with_field(field => {
+    ann = field.engineer
+    for n in 0..144 {
+      machine = scenes.add_machine("L-{n}")
+      var days: List<Int> = [0, 1, 2]
+      ids = days.map(day => log_reading(ann, day, 7, machine).int_at("id"))
+
+      // Each move takes one of the three entries to one of four days.
+      moves = [n / 12, n % 12].map(move => (move / 4, move % 4))
+      bodies = moves.map(((entry, day)) => on_day(day, 7).put("id", ids[entry]).finish())
+      reply = ann.patch("/machines/{machine}/log", `{"entries":[` + bodies.join(",") + "]}")
+
+      var taken = List<Int>()
+      for (entry, day) in moves {
+        days[entry] = day
+        if days.count(other => other == day) > 1 { taken.push(day) }
+      }
+
+      if taken.first() is some(day) {
+        expect_refusal(reply, ["already has an entry at {scenes.start_of_day(day)}"])
+      } else {
+        expect reply.status() == 200
+      }
+    }
+  })
+}
