@@ -20,6 +20,7 @@
 - Each installation is a new part, of age 0. Used parts aren't fitted.
 - A running part is observed until the latest entry in its machine's log. Only a plan looks past that, so a due list is as old as its `read_at`.
 - A meter shows whole hours, up to 9,999,999. It may not run backward, or gain over 24 hours more than the time between two neighboring entries, counting `uncounted_hours`. Each pair of neighbors has its own 24 hours, so they add up over many entries.
+- If a change to a log would run the meter backward, the 409 gives both times, and says that a wrong entry can be corrected or withdrawn, or a replaced meter logged. For a self-reading, whoever sends it, it says to check the reading, and to tell an engineer if the meter was replaced or the log is wrong.
 - All of a stopped meter's `uncounted_hours` go between the replacement and the entry before it, and have to fit there. So a part that failed while the meter stood still gets none of them, and its successor gets them all, or the replacement is refused. An engineer can put some earlier, by logging a replacement there whose `new_reading` equals its `reading`.
 - A machine's hours begin at its first entry's `reading` plus its `uncounted_hours`.
 - Entries may be logged in any order, dated from 1970 until ten minutes from now. Each has to fit between its neighbors.
@@ -28,7 +29,7 @@
 - A part whose successor is already logged has to be logged together with its `removal`. The installation has to fit the log first, and then the removal.
 - At any one moment, at most one part may go both into and out of a position, whatever its variant or reason. A second gets 409, even if its removal is sent on its own, and has to be given another time. A part that goes in at that moment and stays is accepted. Such pairs from before this rule stay counted, and follow corrections to the log.
 - A wrong time or reading is corrected in the log, and the parts follow. For anything else that's wrong, such as a removal's reason, withdraw the part and log it again. Withdrawing deletes it, and leaves its readings in the log.
-- A request's corrections are made in their order, and none may move an entry to a moment that has one then. Their readings are checked together at the end.
+- A request's corrections are made in their order, and none may move an entry to a moment that has one then. The 409 gives that time. Their readings are checked together at the end.
 - A part keeps the working condition that it was installed in, even if its machine's changes. It goes with its machine to a new owner.
 - A part that's logged late, or withdrawn and logged again, gets its machine's condition of today, unless `condition` is given. A machine's earlier conditions aren't kept.
 - A part that's removed working, or last seen running, at the very age of a failure is still at risk at that age.

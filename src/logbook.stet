@@ -103,12 +103,19 @@ fn correct(engineer: Engineer, edit tx: Tx, id: Int, corrections: Corrections) -
     before = error.found(tx.one<Entry>("select * from {one}"))
     after = correction.applied_to(before)
     check_time(after.at)
+    if after.at != before.at { check_time_is_free(edit tx, turn, after.at) }
     overwrite(edit tx, engineer, one, after)
     times.push(min(before.at, after.at))
   }
 
   settle(edit tx, turn, error.check_field("entries", times.min(), "can't be empty"))
   machines.find(engineer.employee.viewer, edit tx, id)
+}
+
+fn check_time_is_free(edit tx: Tx, turn: Turn, at: Moment) {
+  if tx.one<Int>("select id from {access.editable_entries(turn)} where at = {at}") is not none {
+    fail error.conflict("the machine already has an entry at {at}")
+  }
 }
 
 fn withdraw(engineer: Engineer, edit tx: Tx, id: Int, entry_id: Int) {
@@ -181,7 +188,10 @@ fn settle(edit tx: Tx, turn: Turn, since: Moment) {
 
   first_hours = unchanged.first()?.machine_hours else stored.first()?.entry.starting_hours() else 0
   hours = meter.machine_hours(first_hours, stored.map(each => each.entry)) catch conflict {
-    fail refusal(conflict)
+    fail refusal(
+      conflict,
+      "A wrong entry can be corrected or withdrawn. If the meter was replaced, log that first",
+    )
   }
 
   // A late meter replacement moves all that follows by the same amount, which takes one statement.
@@ -201,11 +211,12 @@ fn settle(edit tx: Tx, turn: Turn, since: Moment) {
     """)
 }
 
-pub fn refusal(conflict: meter.Conflict) -> error.Error {
+// `remedy` says what this caller can do about a meter that would run backward.
+pub fn refusal(conflict: meter.Conflict, remedy: Literal) -> error.Error {
   (from, to) = (conflict.earlier.at, conflict.later.at)
   match conflict.fault {
     :runs_backward => error.conflict(
-      "the meter would run backward between {from} and {to}. If it was replaced, log that first",
+      "the meter would run backward between {from} and {to}. {remedy}",
       code: "meter_runs_backward",
     )
     :outruns_the_clock => error.conflict(

@@ -71,7 +71,10 @@ fn add_self_reading(
         "it has to be later than the log's latest entry, at {latest.entry.at}",
         code: "too_early",
       )
-      Conflict(conflict) => logbook.refusal(conflict)
+      Conflict(conflict) => logbook.refusal(
+        conflict,
+        "Please check the reading, and tell an engineer if the meter was replaced or the log is wrong",
+      )
     }
   }
 
