@@ -64,6 +64,8 @@ Each request needs `Authorization: Bearer TOKEN`, apart from `GET /healthz`. The
 
 The survival table, the comparison, the due list and the plan refuse any other query parameter with 400. A list of `items` comes 100 at a time, and its `next` is the `after` for the next page. A write that's repeated with the same `Idempotency-Key` header is done once, except that asking for a token always makes a new one.
 
+Names are shown as they were given, and compared without regard to case or to a few characters that can't be seen, which NOTES.md lists. So "Schweißbacke" and "SCHWEISSBACKE" are one position. Other look-alikes remain two names, such as "Düse" and "Duese", or "fl" and its ligature, and a part that's logged under both is counted twice.
+
 A table has a row for each age at which a part failed, was removed or was last seen running, with the survival and its 95% interval. A comparison has each group's failures beside those expected if all parts were alike, and the log-rank `p_value` of that group against the rest. By revision, each supplier's revisions are groups of their own, which have a `supplier` beside their `name`. Each group's suggestion has one of these verdicts:
 
 | `verdict` | Meaning |
@@ -99,13 +101,15 @@ A plan assumes a steady pace, so its dates are off for a machine that works by t
 - On a due list, each age is the one suggested for that part's own variant, in its own condition or in all of them as `basis` says. At least `min_at_risk` of those parts have reached that age, and one failed at it. If the table for the part's own condition falls below the target while it has enough parts, the listed age is no later than that.
 - A part that has reached its suggested age is listed as due, once. The most overdue come first, and the list's counts are right. A part with no suggested age isn't listed, however old it is, and that includes one whose own condition fails when new.
 - No part is listed with hours left up to an age that the parts in its own condition contradict, which means that two of them failed younger and their table fell below the target before it. Only a borrowed age is withheld for that, and only until the part reaches it.
-- Of the failures that were found, the one chosen for `set_by` is at the row's own age, in the group that the age came from. If several are, it's the latest, and then the one with the lowest id. Naming it changes nothing else in the row. Finding the failures is only tested: that each part really failed, at that age, that the caller may see it, and that none is missed.
+- Of the failures that were found, the one chosen for `set_by` is at the row's own age, in the group that the age came from. If several are, it's the latest, and then the one with the lowest id. Naming it changes nothing else in the row. Finding the failures is only tested: that each part really failed, at that age, that the caller may see it, and that the one found in each condition is its latest, and then its lowest id.
 - A self-reading is judged to fit just when it's later than the log's latest entry and follows from it by the meter's rules. Only then does a plan start from it, adding just the hours that the meter counted. Refusing one that's dated in the future is only tested.
 - A pace is the hours between two points over the time between them, at most 24 a day, and there's none just when they're under 30 days apart. `hours_per_day` is that rounded down, and a part with hours left is dated on the very day that the unrounded pace uses them up. Finding the two points in the log is only tested.
 - A plan has each running part in just one of `parts`, `unplanned` and `later`, the one that NOTES.md gives, with the right hours, age and reason, and in order. `totals` counts each part in `parts` once, under its own type.
 - Given the same parts, one that's due on the due list is in every plan's `parts`. No date rests on an age that too few parts have reached, or promises hours up to one that the part's own condition contradicts.
 
-The proofs cover the calculations alone. They don't see the SQL, the JSON, the verdicts' names, or the code that joins the calculations into a reply, such as giving each machine its pace and every row its `set_by`. They say nothing of how long a reply takes.
+It's also proved that a due list or a plan takes just one snapshot of the database, and has no other way to read it. So does the function that reads a table's or a comparison's policy and parts. That a snapshot shows one moment is Postgres's doing, and is only tested.
+
+The other proofs cover the calculations alone. They don't see the SQL, the JSON, the verdicts' names, or the code that joins the calculations into a reply, such as giving each machine its pace and every row its `set_by`. They say nothing of how long a reply takes.
 
 **Checked by the database at each commit,** whichever program writes:
 - A position holds one part at a time, a removal doesn't come before its installation, and a removal's reason never changes.
@@ -120,10 +124,13 @@ The database doesn't check that an entry's saved hours follow from the readings 
 - That a self-reading changes no log, table, suggested age or due list. package.stet also keeps the functions that reach self-readings for their own route and the plan.
 - That the queries return the right parts, each once and with its own part type's policy, and that the replies are written correctly.
 - Finding the failures for `set_by`. Drawn fleets of two customers are compared with a plain search, as a customer and as an engineer, and lists race with corrections (src/failures.tests).
+- That a due list or a plan is true of one moment. They race with nine kinds of write, and each reply has to be the one from before or the one from after (src/snapshot.tests). A write also goes through while twenty plans are stalled (test/large_fleet.py).
 - Who may see and do what. Every route but the two for tokens is tried in each role, and those two have a test of their own in each role. A customer gets the same replies with and without another customer's machine and parts, as long as the suggested age, whether it's contradicted and whether the part's condition fails when new stay the same, and whichever supplier their part is from. Those three rest on every customer's parts, and a gap in the ids shows that other rows exist.
 - That the reports, the due list and the plan take just their own query parameters (src/inputs.tests), and the order of a comparison's groups and of a plan's totals.
-- That names which look the same are one name (src/names.tests).
+- That two spellings of a name are one, on drawn names, and that a new name can't be blank or hold a control character (src/names.tests). What an upgrade does with stored names (src/database.tests).
+- What a refusal advises when a meter would run backward, or a correction's time is taken (src/refusals.tests).
 - The intervals and the log-rank test, against a published trial.
 - The built server on a large fleet, against a separate calculation (test/large_fleet.py, which slow/million_parts.sh runs at ten times the size).
+- The rows and the speed of due lists and plans with a thousand or more part types, revisions or conditions, and when they're asked for again (test/wide_catalog.py, and slow/repeated_lists.sh with 500,000 parts).
 
-Tables are worked out on each request. On four cores, with a million parts of one type, a table took under a second and a due list or a plan 1 to 3 s. A plan takes about 0.1 s more than a due list for each 10,000 of the customer's machines. Naming the failures takes a tenth to a fifth of that time, and 0.1 s more for each 100,000 parts that failed at exactly a listed age. Neither is paged. With the longest names in `set_by`, a due list of 500,000 parts and a plan of 720,000 were answered. A due list that needs over 768 MiB, or a plan that needs over 1.5 GiB, gets 507. A meter replacement logged behind 175,000 later readings took 8 to 12 s, in which only that machine's other writes have to wait.
+Tables are worked out on each request. On four cores, with a million parts of one type, a table took under a second and a due list or a plan 1 to 3 s. With 200,500 parts in 5,000 types, or 500,000 in 1,000, each took under 2 s, however often it was asked for. Due lists, plans and reports share a quarter of the database's connections, so four are read at a time, and others wait their turn. A plan takes about 0.1 s more than a due list for each 10,000 of the customer's machines. Neither is paged. With the longest names in `set_by`, a due list of 500,000 parts and a plan of 720,000 were answered. A due list that needs over 768 MiB, or a plan that needs over 1.5 GiB, gets 507. A meter replacement logged behind 175,000 later readings took 8 to 12 s, in which that machine's other writes have to wait. If more than a dozen of those are waiting, they use up the connections, and other requests wait too.

@@ -55,7 +55,7 @@ fn add_parts(edit named: Failures, parts: [FailedPart]) {
         and any part in parts { part.is_at(age) and part.failure == kept.value }
   }
 
-  // None is passed over for an earlier failure or a higher id, whichever batch it came in.
+  // None is passed over for an earlier failure or a higher id, whatever order they come in.
   claim every age: GroupAge {
     every part in parts {
       if part.is_at(age) {
