@@ -34,9 +34,7 @@
 - A part that's logged late, or withdrawn and logged again, gets its machine's condition of today, unless `condition` is given. A machine's earlier conditions aren't kept.
 - A part that's removed working, or last seen running, at the very age of a failure is still at risk at that age.
 - A survival of exactly the target meets it. Survival is shown rounded down to six places.
-- Too few parts are fewer than `min_at_risk` still under observation. The suggested age is the first at which less than `target_survival` survive. It takes no account of costs, or of whether the parts wear out or fail at random.
-- Reliability staff set both for each part type. `min_at_risk` starts at 10 and is at least 2. `target_survival` starts at 0.9 and is from 0.0001 to 0.9999.
-- If survival hasn't fallen below the target by the time that too few parts remain, no age is suggested.
+- The suggested age is the first at which less than `target_survival` survive, and there's none unless `min_at_risk` parts are still under observation then. Reliability staff set both for each part type. `min_at_risk` starts at 10 and is at least 2, and `target_survival` starts at 0.9 and is from 0.0001 to 0.9999. The age takes no account of costs, or of whether the parts wear out or fail at random.
 - Parts that are dead on arrival count in the table. Once they take a group with enough parts below the target at age 0, it has no suggested age, and none of its parts is listed as due. A plan names them as `early_failures`.
 - A part is due once its hours reach the suggested age for its supplier, revision and condition. If that group has none, the age for the same supplier and revision in all conditions is borrowed, unless its own group is known to last that long, or to miss the target when new. The due list's `basis` says which, and rule 4 holds for that group. Other suppliers and revisions are never used.
 - The parts of the same supplier, revision and condition, however few, contradict a borrowed age if at least two of them failed younger, and their table is below the target at some younger age. A part that's younger than a contradicted age isn't listed, whatever `within_hours` is, and counts under `without_suggestion`. Once it reaches that age, it's listed as due. The reports' suggestions aren't affected.
@@ -45,9 +43,7 @@
 - Each row in a due list's or a plan's `parts` has `set_by`, with the `id`, `machine_id`, `serial`, `position` and `failed_at` of a part that was removed for a failure at exactly `replace_at_hours`. That part has the same type, supplier and revision, and the same condition unless `basis` is `all_conditions`. Of those in machines that the caller may see, it's the one with the latest `failed_at`, and then the lowest `id`. If there's none, `set_by` is null.
 - Reading a due list or a plan doesn't hold up a write, and neither fails because of the other. A table or a comparison is also true of one moment.
 - Neither a due list nor a plan takes much longer for the number of part types that its parts are of, or for having been asked for before, by anyone.
-- Names have 1 to 100 characters, with no space at either end. Two suppliers, conditions, part numbers, serials, positions in a machine or revisions from a supplier can't differ only in case, in how an accent is encoded, by a no-break space or by ignored characters. Letters that have the same capital are one, so ß is ss, ς is σ and ı is i. A supplier, condition or revision has to be given as it's listed, in a report's filter too.
-- The ignored characters are the soft hyphen, U+200B to U+200F, U+2060 and U+FEFF, and spaces of any kind that are left at either end once those are gone. A name is still shown as it was given.
-- A new name of any kind gets 400 if it has only ignored characters, or has a line break, a tab or another control character. A stored one stays usable: it can be referred to, a machine can keep its serial, and a position that a machine's parts already have can take another, if it's spelled just as it's stored.
+- A name has 1 to 100 characters, with no space at either end, and is shown as it was given. A supplier, condition or revision has to be referred to just as it's listed, in a report's filter too. Two suppliers, conditions, part numbers, serials, positions in a machine or revisions from a supplier are one if they differ only in case, in how an accent is encoded, by a no-break space or by ignored characters. Letters with the same capital are one, so ß is ss, ς is σ and ı is i. The ignored characters are the soft hyphen, U+200B to U+200F, U+2060, U+FEFF, and spaces of any kind that those leave at either end. A new name of any kind gets 400 if it has only those, or has a line break, a tab or another control character. Such a name that's already stored can still be referred to, and kept as its machine's serial. As a position, it can take another part only in its own machine, spelled just as it's stored.
 - On the survival table, the comparison, the due list and the plan, a query parameter that the route doesn't take gets 400, even if it's empty. The message names the first such one. That comes after 401 and 403, and before 404. Other routes ignore an unknown parameter. A filter or a `within_hours` that's empty is ignored.
 
 ### Self-readings and plans
