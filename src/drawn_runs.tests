@@ -8,7 +8,7 @@ import time
 import server/scenarios { Reply, TestClient }
 import server/test_db
 import ./log_model { Machine, Part, Plan, Removal, Request, Visit }
-import ./scenes { Field, on_day, start_of_day, with_field }
+import ./scenes { Field, json_rows, on_day, start_of_day, with_field }
 
 with scenarios
 with keys.Keys, keys.KeyChecks = scenes.test_keys()
@@ -125,12 +125,6 @@ fn send(client: TestClient, machine_id: Int, request: Request) -> Reply {
 
 // ## Comparing
 
-fn columns(reply: Reply, list: Str, names: [Str]) -> List<Text> {
-  List.filled_by(reply.int_at("{list}.size"), i => {
-    names.map(name => reply.json_at("{list}.{i}.{name}")).join(" ")
-  })
-}
-
 data Shown { latest: Text, log: List<Text>, parts: List<Text>, self_reading: Text? }
 
 fn shown_by_server(client: TestClient, machine_id: Int, log: Reply) -> Shown {
@@ -141,10 +135,8 @@ fn shown_by_server(client: TestClient, machine_id: Int, log: Reply) -> Shown {
     """)
   Shown {
     latest: "{machine.json_at("read_at")} {machine.json_at("hours")}",
-    log: columns(log, "items", [
-      "at", "reading", "new_reading", "uncounted_hours", "machine_hours",
-    ]),
-    parts: columns(parts, "items", ["id", "installed_at", "removed_at", "outcome", "hours"]),
+    log: json_rows(log, "items", "at reading new_reading uncounted_hours machine_hours"),
+    parts: json_rows(parts, "items", "id installed_at removed_at outcome hours"),
     self_reading: kept.first_where(row => row[0] == "{machine_id}").map(row => row[1] else "null"),
   }
 }
@@ -181,8 +173,8 @@ fn check_table(analyst: TestClient, machines: [Machine]) {
     "{age} {lives.count(life => life.0 >= age)} {ended.join(" ")}"
   })
 
-  names = ["hours", "at_risk", "failed", "removed_working", "running"]
-  expect columns(analyst.get("/part-types/1/survival"), "rows", names) == expected
+  fields = "hours at_risk failed removed_working running"
+  expect json_rows(analyst.get("/part-types/1/survival"), "rows", fields) == expected
 }
 
 // Returns each state that the model can reach by giving these answers, in any order.
@@ -273,17 +265,17 @@ fn check_plan(field: Field, machine: Machine, until: Int) {
   }
 
   reply = field.customer.get("/customers/1/service-plan?until={time.date(start_of_day(until))}")
-  var parts = columns(reply, "parts", ["id", "hours", "self_read", "hours_per_day"])
+  var parts = json_rows(reply, "parts", "id hours self_read hours_per_day")
   for i, edit row in parts {
     due_on = time.Date.read(reply.text_at("parts.{i}.due_on")) else panic("due_on isn't a date")
     row.add(" {time.days_between(time.date(start_of_day(0)), due_on)}")
   }
 
-  unplanned = columns(reply, "unplanned", ["id", "hours", "self_read", "reason"])
+  unplanned = json_rows(reply, "unplanned", "id hours self_read reason")
   expect Plan { parts, unplanned, later: reply.int_at("later") } == expected
 
-  planned = columns(reply, "parts", ["id"])
-  due = columns(field.customer.get("/customers/1/due-parts"), "parts", ["id"])
+  planned = json_rows(reply, "parts", "id")
+  due = json_rows(field.customer.get("/customers/1/due-parts"), "parts", "id")
   expect due.all(id => planned.has(id))
 }
 

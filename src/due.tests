@@ -1,8 +1,8 @@
 import keys
-import server/scenarios { Reply, set_peer }
+import server/scenarios { set_peer }
 import ./scenes {
-  Field, add_customer, add_machine, add_past_part, add_user, install_part, log_reading, remove_part,
-  replace_meter, with_field,
+  Field, add_customer, add_machine, add_past_part, add_user, install_part, listed, log_reading,
+  remove_part, replace_meter, with_field,
 }
 
 with scenarios
@@ -17,13 +17,7 @@ fn log_failures_elsewhere(field: Field) {
   }
 }
 
-fn listed(reply: Reply) -> Text {
-  List
-    .filled_by(reply.int_at("parts.size"), i => {
-      ["position", "hours_left", "is_due"].map(name => reply.text_at("parts.{i}.{name}")).join(" ")
-    })
-    .join(", ")
-}
+const urgency: Str = "position hours_left is_due"
 
 test "a part falls due at its suggested age, across a meter replacement, until it's replaced" {
   with_field(field => {
@@ -34,18 +28,18 @@ test "a part falls due at its suggested age, across a meter replacement, until i
     _ = replace_meter(ann, day: 50, reading: 7400, new_reading: 0)
     _ = log_reading(ann, day: 60, reading: 99)
     expect cy.get(path).body == `{"parts":[],"running":2,"without_suggestion":1}`
-    expect listed(cy.get("{path}?within_hours=1")) == "jaw 1 false"
-    expect listed(cy.get("{path}?within_hours=")) == ""
+    expect listed(cy.get("{path}?within_hours=1"), "parts", urgency) == "jaw 1 false"
+    expect listed(cy.get("{path}?within_hours="), "parts", urgency) == ""
 
     _ = log_reading(ann, day: 61, reading: 100)
-    expect listed(cy.get(path)) == "jaw 0 true"
+    expect listed(cy.get(path), "parts", urgency) == "jaw 0 true"
     expect cy.get(path).text_at("parts.0.basis") == "all_conditions"
     expect not cy.get(path).contains("Adler")
 
     _ = remove_part(ann, id, day: 61, reading: 100, reason: "precaution")
     _ = install_part(ann, day: 61, reading: 100)
-    expect listed(cy.get(path)) == ""
-    expect listed(cy.get("{path}?within_hours=1000")) == "jaw 500 false"
+    expect listed(cy.get(path), "parts", urgency) == ""
+    expect listed(cy.get("{path}?within_hours=1000"), "parts", urgency) == "jaw 500 false"
   })
 }
 
@@ -59,7 +53,7 @@ test "parts that are known to last in their own condition follow that condition'
     expect field.customer.get(path).int_at("without_suggestion") == 2
 
     _ = add_past_part(ann, from: (0, 0), to: (90, 800))
-    expect listed(field.customer.get(path)) == "first -100 true, second -50 true"
+    expect listed(field.customer.get(path), "parts", urgency) == "first -100 true, second -50 true"
     expect field.customer.get(path).text_at("parts.0.basis") == "same_condition"
   })
 }
@@ -125,7 +119,8 @@ test "a part that has reached a contradicted age is still due" {
   with_wet_part(5000, field => {
     log_wet_parts(field, failed: List.filled(8, 100))
     reply = field.customer.get(far_ahead)
-    expect listed(reply) == "jaw 0 true" and reply.int_at("parts.0.replace_at_hours") == 5000
+    expect listed(reply, "parts", urgency) == "jaw 0 true"
+      and reply.int_at("parts.0.replace_at_hours") == 5000
     expect reply.text_at("parts.0.basis") == "all_conditions"
     expect reply.int_at("without_suggestion") == 0
   })
@@ -146,7 +141,8 @@ test "it takes two younger failures and a missed target to contradict a borrowed
     if is_contradicted {
       expect reply.body == without_an_age
     } else {
-      expect listed(reply) == "jaw 4950 false" and reply.int_at("parts.0.replace_at_hours") == 5000
+      expect listed(reply, "parts", urgency) == "jaw 4950 false"
+        and reply.int_at("parts.0.replace_at_hours") == 5000
     }
   })
 }
@@ -178,7 +174,7 @@ test "each part on one list takes its age from its own variant, under its own ty
         expect rita.patch("/part-types/{index + 1}/policy", policy).status() == 200
       }
 
-      expect listed(field.customer.get(path)) == expected
+      expect listed(field.customer.get(path), "parts", urgency) == expected
     }
 
     expect field.customer.get(path).body
@@ -197,7 +193,7 @@ test "a customer sees only their own due parts, and employees see anyone's" {
     _ = install_part(field.engineer, day: 100, reading: 500, machine: 2)
     _ = log_reading(field.engineer, day: 200, reading: 1100, machine: 2)
     for client in [add_user("bo", "customer", 2), field.engineer, field.analyst] {
-      expect listed(client.get("/customers/2/due-parts")) == "jaw -100 true"
+      expect listed(client.get("/customers/2/due-parts"), "parts", urgency) == "jaw -100 true"
     }
 
     expect field.customer.get("/customers/2/due-parts").status() == 404

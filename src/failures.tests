@@ -2,10 +2,10 @@ import json
 import keys
 import random { Rng }
 import tasks
-import server/scenarios { Reply, TestClient }
+import server/scenarios { TestClient }
 import ./scenes {
-  Field, add_customer, add_machine, add_past_part, admin, install_part, log_reading, on, on_day,
-  with_field,
+  Field, add_customer, add_machine, add_past_part, admin, install_part, json_rows, listed,
+  log_reading, on, on_day, with_field,
 }
 
 with scenarios
@@ -44,24 +44,12 @@ fn with_failure(scene: fn(Field)) {
   })
 }
 
-fn set_by(reply: Reply, row: Int, name: Str) -> Text {
-  path = "parts.{row}.set_by"
-  if reply.json_at(path) == "null" { "null" } else { reply.text_at("{path}.{name}") }
-}
-
-fn ages_and_serials(reply: Reply) -> Text {
-  rows = List.filled_by(reply.int_at("parts.size"), i => {
-    "{reply.int_at("parts.{i}.replace_at_hours")} {set_by(reply, i, "serial")}"
-  })
-
-  rows.join(", ")
-}
-
 // What the due list and the plan both say.
 fn named_for(client: TestClient) -> Text {
-  listed = ages_and_serials(client.get("{due_list}?within_hours=2000"))
-  expect ages_and_serials(client.get(plan)) == listed
-  listed
+  fields = "replace_at_hours set_by.serial"
+  named = listed(client.get("{due_list}?within_hours=2000"), "parts", fields)
+  expect listed(client.get(plan), "parts", fields) == named
+  named
 }
 
 test "the due list and the plan name the failure that set an age" {
@@ -201,7 +189,7 @@ test "a reply that races with a correction never names a failure at another age"
 
       expect replies[0].status() == 200
       for reply in replies[1..] {
-        seen.add("{reply.int_at("parts.0.replace_at_hours")} {set_by(reply, 0, "failed_at")}")
+        seen.add(listed(reply, "parts", "replace_at_hours set_by.failed_at"))
       }
     }
 
@@ -242,7 +230,7 @@ test "each row of a drawn fleet names the failure that a plain search finds" {
     ] {
       for reply in [client.get("{due_list}?within_hours=300"), client.get(plan)] {
         expect reply.int_at("parts.size") > 0
-        for i in 0..reply.int_at("parts.size") {
+        for i, named in json_rows(reply, "parts", "set_by.id") {
           own = jaws[reply.int_at("parts.{i}.id") - 1]
           age = reply.int_at("parts.{i}.replace_at_hours")
           is_borrowed = reply.text_at("parts.{i}.basis") == "all_conditions"
@@ -250,7 +238,7 @@ test "each row of a drawn fleet names the failure that a plain search finds" {
             .filter(jaw => jaw.variant == own.variant and jaw.hours == age)
             .filter(jaw => is_borrowed or jaw.condition == own.condition)
             .filter_map(jaw => jaw.failed_on.map(day => (-day, jaw.id)))
-          expect set_by(reply, i, "id") == json.encode(ranks.min().map(rank => rank.1))
+          expect named == json.encode(ranks.min().map(rank => rank.1))
         }
       }
     }

@@ -1,8 +1,8 @@
 import keys
 import server/scenarios { Reply }
 import ./scenes {
-  Field, add_customer, add_machine, add_past_part, add_user, admin, install_part, log_reading, on,
-  replace_meter, send_self_reading, with_field,
+  Field, add_customer, add_machine, add_past_part, add_user, admin, install_part, listed,
+  log_reading, on, replace_meter, send_self_reading, with_field,
 }
 
 with scenarios
@@ -31,14 +31,6 @@ fn log_ten_hours_a_day(machine: Int = 1) {
 
 fn plan_until(field: Field, until: Str) -> Reply {
   field.customer.get("/customers/1/service-plan?until={until}")
-}
-
-fn listed(reply: Reply, list: Str, names: Str) -> Text {
-  List
-    .filled_by(reply.int_at("{list}.size"), i => {
-      names.words().map(name => reply.text_at("{list}.{i}.{name}")).join(" ")
-    })
-    .join(", ")
 }
 
 test "a part is in the plans that reach the day on which it falls due" {

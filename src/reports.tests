@@ -1,6 +1,9 @@
 import keys
-import server/scenarios { Reply, TestClient }
-import ./scenes { add_machine, add_past_part, install_part, log_reading, replace_meter, with_field }
+import server/scenarios { TestClient }
+import ./scenes {
+  add_machine, add_past_part, install_part, json_rows, listed, log_reading, replace_meter,
+  with_field,
+}
 
 with scenarios
 with keys.Keys, keys.KeyChecks = scenes.test_keys()
@@ -22,15 +25,12 @@ test "a table counts running parts and precautionary replacements, and not as fa
   with_field(field => {
     log_five_parts(field.engineer)
     adler = field.analyst.get("/part-types/1/survival?supplier=Adler")
-    column = ["hours", "at_risk", "failed", "removed_working", "running", "survival"]
-    expect adler.int_at("rows.size") == 4
-    expect List.filled_by(4, i => column.map(name => adler.json_at("rows.{i}.{name}")).join(" "))
-      == [
-        "100 4 1 0 0 0.750000",
-        "200 3 0 1 0 0.750000",
-        "400 2 1 0 0 0.375000",
-        "500 1 0 0 1 0.375000",
-      ]
+    expect json_rows(adler, "rows", "hours at_risk failed removed_working running survival") == [
+      "100 4 1 0 0 0.750000",
+      "200 3 0 1 0 0.750000",
+      "400 2 1 0 0 0.375000",
+      "500 1 0 0 1 0.375000",
+    ]
   })
 }
 
@@ -72,11 +72,11 @@ test "each report takes a name in a filter just if it's listed for that filter" 
       ("condition", ["dry", "wet"]),
     ]
     for report in ["survival?", "comparison?by=supplier&"] {
-      for (filter, listed) in filters {
+      for (filter, known) in filters {
         for name in ["Adler", "Brandt", "adler", "A", "B", "b", "K", "dry", "wet", "Wet", "x"] {
           reply = field.analyst.get("/part-types/1/{report}{filter}={name}")
-          expect reply.status() == if listed.has(name) { 200 } else { 400 }
-          if not listed.has(name) { expect reply.text_at("field") == filter }
+          expect reply.status() == if known.has(name) { 200 } else { 400 }
+          if not known.has(name) { expect reply.text_at("field") == filter }
         }
       }
     }
@@ -114,11 +114,7 @@ test "groups are compared by supplier, revision or working condition" {
       ("by=supplier&revision=B&condition=wet", ""),
     ] {
       reply = field.analyst.get("/part-types/1/comparison?{query}")
-      groups = List.filled_by(reply.int_at("groups.size"), i => {
-        "{reply.text_at("groups.{i}.name")} {reply.int_at("groups.{i}.summary.parts")}"
-      })
-
-      expect groups.join(", ") == expected
+      expect listed(reply, "groups", "name summary.parts") == expected
     }
 
     // Brandt's part was one of five at the first failure, so its gap is 0.8, or two deviations.
@@ -131,16 +127,6 @@ test "groups are compared by supplier, revision or working condition" {
   })
 }
 
-// Shows each group's supplier, name, parts, suggested age and expected failures.
-fn revision_groups(reply: Reply) -> List<Text> {
-  List.filled_by(reply.int_at("groups.size"), i => {
-    names = ["supplier", "name", "summary.parts", "summary.suggestion.replace_at_hours"]
-    shown = names.map(name => reply.text_at("groups.{i}.{name}"))
-    expected = reply.json_at("groups.{i}.versus_others.expected_failures").to_float() else never
-    "{shown.join(" ")} {expected.to_fixed(2)}"
-  })
-}
-
 test "two suppliers' revisions of the same name are compared as two groups" {
   with_field(field => {
     for variant in reverse 1..=3 {
@@ -150,12 +136,17 @@ test "two suppliers' revisions of the same name are compared as two groups" {
       }
     }
 
-    path = "/part-types/1/comparison?by=revision"
-    expect field.analyst.get(path).int_at("groups.size") == 3
-    expect revision_groups(field.analyst.get(path))
-      == ["Adler A 10 1000 3.33", "Adler B 10 2000 8.33", "Brandt A 10 3000 18.33"]
-    expect revision_groups(field.analyst.get("{path}&revision=A"))
-      == ["Adler A 10 1000 5.00", "Brandt A 10 3000 15.00"]
+    for (filter, groups, expected_failures) in [
+      ("", "Adler A 10 1000, Adler B 10 2000, Brandt A 10 3000", "3.33 8.33 18.33"),
+      ("&revision=A", "Adler A 10 1000, Brandt A 10 3000", "5.00 15.00"),
+    ] {
+      reply = field.analyst.get("/part-types/1/comparison?by=revision{filter}")
+      fields = "supplier name summary.parts summary.suggestion.replace_at_hours"
+      expect listed(reply, "groups", fields) == groups
+      exact = json_rows(reply, "groups", "versus_others.expected_failures")
+      expect exact.map(n => (n.to_float() else never).to_fixed(2)).join(" ") == expected_failures
+    }
+
     for other in ["supplier", "condition"] {
       expect not field.analyst.get("/part-types/1/comparison?by={other}").body.contains("supplier")
     }

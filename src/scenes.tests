@@ -136,3 +136,22 @@ pub fn add_past_part(
     .object("removal", on_day(to.0, to.1).put("reason", reason))
   client.post("/machines/{machine}/parts", body.finish())
 }
+
+// Each row of a list in a reply, as the JSON of some fields. `fields` has spaces between its paths.
+pub fn json_rows(reply: Reply, list: Str, fields: Str) -> List<Text> {
+  List.filled_by(reply.int_at("{list}.size"), i => {
+    fields.words().map(path => field_json(reply, "{list}.{i}", path)).join(" ")
+  })
+}
+
+// A field of a null is null, so "set_by.serial" can be asked of any row.
+fn field_json(reply: Reply, row: Str, path: Str) -> Text {
+  (outer, inner) = path.cut('.')
+  value = reply.json_at("{row}.{outer}")
+  if inner is none or value == "null" { value } else { reply.json_at("{row}.{path}") }
+}
+
+// The same rows on one line and without quotes, as in "jaw 500, belt 20".
+pub fn listed(reply: Reply, list: Str, fields: Str) -> Text {
+  json_rows(reply, list, fields).join(", ").replace("\"", "")
+}
