@@ -5,7 +5,9 @@ import sql
 import server/scenarios
 import server/test_db
 import ./main
-import ./scenes { add_machine, add_past_part, install_part, log_reading, with_field }
+import ./scenes {
+  add_machine, add_past_part, correct_log, correction, install_part, log_reading, with_field,
+}
 
 with scenarios
 with keys.Keys, keys.KeyChecks = scenes.test_keys()
@@ -170,8 +172,7 @@ test "an upgrade keeps two parts that share one moment, and their log can still 
     expect add_past_part(admin, from: (10, 50), to: (10, 50)).status() == 409
     expect install_part(admin, day: 10, reading: 50).status() == 201
     expect scenes.replace_meter(admin, day: 0, reading: 30, new_reading: 0).status() == 201
-    a_day_later = `{"entries":[{"id":1,"at":"2020-01-12T00:00:00Z"}]}`
-    expect admin.patch("/machines/1/log", a_day_later).int_at("hours") == 80
+    expect correct_log(admin, [correction(1, day: 11)]).int_at("hours") == 80
     expect admin.get("/part-types/1/survival").int_at("rows.0.failed") == 2
 
     // Whichever of the two is withdrawn, the other still keeps a repeat out.

@@ -8,7 +8,10 @@ import time
 import server/scenarios { Reply, TestClient }
 import server/test_db
 import ./log_model { Machine, Part, Plan, Removal, Request, Visit }
-import ./scenes { Field, json_rows, on_day, start_of_day, with_field }
+import ./scenes {
+  EntryChange, Field, correct_log, correction, json_rows, on_day, set_policy, start_of_day,
+  with_field,
+}
 
 with scenarios
 with keys.Keys, keys.KeyChecks = scenes.test_keys()
@@ -108,8 +111,13 @@ fn send(client: TestClient, machine_id: Int, request: Request) -> Reply {
     }
     :log(visit) => client.post("{path}/meter-replacements", visit_json(visit).finish())
     :correct(corrections) => {
-      entries = corrections.map(((id, visit)) => visit_json(visit).put("id", id).finish())
-      client.patch("{path}/log", json.object().raw_list("entries", entries).finish())
+      entries = corrections.map(((id, visit)) => EntryChange {
+        ..correction(id, visit.day, visit.reading),
+        new_reading: some(visit.new_reading),
+        uncounted_hours: visit.uncounted_hours,
+      })
+
+      correct_log(client, entries, machine_id)
     }
     :withdraw_entry(id) => client.delete("{path}/log/{id}")
     :install(visit, position, removal) => {
@@ -284,7 +292,7 @@ test "plans agree with the model while self-readings race with changes to the lo
 ) {
   set_time_limit(5m)
   with_field(field => {
-    _ = field.analyst.patch("/part-types/1/policy", `{"min_at_risk":2,"target_survival":0.6}`)
+    _ = set_policy(field.analyst, min_at_risk: 2, target_survival: 0.6)
     _ = scenes.add_machine("M-2", scenes.add_customer("Bakery"))
     var rng = random.new(u64(seed)), own = Machine {}, other = Machine {}, saved = 0
     failure = Removal { day: 10, reading: 60, reason: "failure" }

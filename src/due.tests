@@ -2,7 +2,7 @@ import keys
 import server/scenarios { set_peer }
 import ./scenes {
   Field, add_customer, add_machine, add_past_part, add_user, install_part, listed, log_reading,
-  remove_part, replace_meter, with_field,
+  remove_part, replace_meter, set_policy, with_field,
 }
 
 with scenarios
@@ -10,7 +10,7 @@ with keys.Keys, keys.KeyChecks = scenes.test_keys()
 
 // Another customer's wet machine loses two parts of variant 1 at 500 hours, which is then its age.
 fn log_failures_elsewhere(field: Field) {
-  _ = field.analyst.patch("/part-types/1/policy", `{"min_at_risk":2}`)
+  _ = set_policy(field.analyst, min_at_risk: 2)
   machine = add_machine("M-2", add_customer("Bakery"), "wet")
   for position in ["left", "right"] {
     _ = add_past_part(field.engineer, (0, 0), (100, 500), "failure", position, 1, machine)
@@ -61,7 +61,7 @@ test "parts that are known to last in their own condition follow that condition'
 test "parts that fail when new in their own condition aren't promised another condition's life" {
   with_field(field => {
     ann = field.engineer
-    _ = field.analyst.patch("/part-types/1/policy", `{"min_at_risk":3,"target_survival":0.6}`)
+    _ = set_policy(field.analyst, min_at_risk: 3, target_survival: 0.6)
     wet = add_machine("M-2", add_customer("Bakery"), "wet")
     for n in 1..=4 {
       _ = add_past_part(ann, (0, 0), (500, 5000), position: "{n}", machine: wet)
@@ -164,14 +164,13 @@ test "each part on one list takes its age from its own variant, under its own ty
 
     _ = log_reading(ann, day: 50, reading: 450)
     for (jaws, knives, expected) in [
-      ((2, "0.9"), (2, "0.5"), "jaw -350 true, knife -140 true"),
-      ((2, "0.5"), (2, "0.9"), "knife -340 true, jaw -150 true"),
-      ((3, "0.5"), (4, "0.5"), "jaw -150 true"),
-      ((4, "0.5"), (3, "0.5"), "knife -140 true"),
+      ((2, 0.9), (2, 0.5), "jaw -350 true, knife -140 true"),
+      ((2, 0.5), (2, 0.9), "knife -340 true, jaw -150 true"),
+      ((3, 0.5), (4, 0.5), "jaw -150 true"),
+      ((4, 0.5), (3, 0.5), "knife -140 true"),
     ] {
       for index, (enough, target) in [jaws, knives] {
-        policy = "\{\"min_at_risk\":{enough},\"target_survival\":{target}}"
-        expect rita.patch("/part-types/{index + 1}/policy", policy).status() == 200
+        expect set_policy(rita, enough, target, part_type: index + 1).status() == 200
       }
 
       expect listed(field.customer.get(path), "parts", urgency) == expected

@@ -4,8 +4,8 @@ import random { Rng }
 import tasks
 import server/scenarios { TestClient }
 import ./scenes {
-  Field, add_customer, add_machine, add_past_part, admin, install_part, json_rows, listed,
-  log_reading, on, on_day, with_field,
+  Field, add_customer, add_machine, add_past_part, admin, correct_log, correction, install_part,
+  json_rows, listed, log_reading, on, set_policy, with_field,
 }
 
 with scenarios
@@ -17,7 +17,7 @@ const plan: Str = "/customers/1/service-plan?until=2025-12-31"
 // Runs a scene in which M-1's jaw has run for 3,500 hours, and two parts are enough for an age.
 fn with_running_jaw(scene: fn(Field)) {
   with_field(field => {
-    _ = field.analyst.patch("/part-types/1/policy", `{"min_at_risk":2}`)
+    _ = set_policy(field.analyst, min_at_risk: 2)
     _ = install_part(admin(), on("2025-01-01"), 0)
     _ = log_reading(admin(), on("2025-08-01"), 3500)
     scene(field)
@@ -93,7 +93,7 @@ test "another policy names the failure at its own age" {
     _ = log_jaw(add_machine("M-3"), "2025-03-01", hours: 1000)
     _ = log_jaw(add_machine("M-4"), "2025-07-01", hours: 3200)
     expect named_for(field.customer) == "1000 M-3"
-    _ = field.analyst.patch("/part-types/1/policy", `{"target_survival":0.6}`)
+    _ = set_policy(field.analyst, target_survival: 0.6)
     expect named_for(field.customer) == "3000 M-2"
   })
 }
@@ -111,8 +111,7 @@ test "the failure follows a correction to the log, and a new serial" {
     ann = field.engineer
     expect named_for(field.customer) == "3000 M-2"
     entry = ann.get("/machines/2/log").int_at("items.0.id")
-    correction = on_day(on("2025-06-02"), 2900).put("id", entry).finish()
-    expect ann.patch("/machines/2/log", `{"entries":[` + correction + "]}").status() == 200
+    expect correct_log(ann, [correction(entry, on("2025-06-02"), 2900)], machine: 2).status() == 200
     expect ann.patch("/machines/2", `{"serial":"M-20"}`).status() == 200
     expect named_for(field.customer) == "2900 M-20"
     for path in [due_list, plan] {
@@ -177,10 +176,9 @@ test "a reply that races with a correction never names a failure at another age"
     var seen = Set<Text>()
     for round in 0..60 {
       (date, hours) = if round % 2 == 0 { ("2025-06-02", 2900) } else { ("2025-06-01", 3000) }
-      correction = on_day(on(date), hours).put("id", entry).finish()
       replies = tasks.map_index(3, i => {
         if i == 0 {
-          return ann.patch("/machines/2/log", `{"entries":[` + correction + "]}")
+          return correct_log(ann, [correction(entry, on(date), hours)], machine: 2)
         }
 
         scenarios.wait(100us * round)
@@ -222,7 +220,7 @@ test "each row of a drawn fleet names the failure that a plain search finds" {
   var rng = random.new(u64(each(0..12)))
   with_field(field => {
     _ = add_customer("Bakery")
-    _ = field.analyst.patch("/part-types/1/policy", `{"min_at_risk":3,"target_survival":0.8}`)
+    _ = set_policy(field.analyst, min_at_risk: 3, target_survival: 0.8)
     jaws = draw_fleet(edit rng)
     for (client, seen) in [
       (field.engineer, jaws),

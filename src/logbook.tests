@@ -1,7 +1,10 @@
 import keys
 import tasks
 import server/scenarios { Reply, TestClient }
-import ./scenes { add_past_part, install_part, log_reading, replace_meter, with_field }
+import ./scenes {
+  EntryChange, add_past_part, correct_log, correction, install_part, log_reading, on, replace_meter,
+  with_field,
+}
 
 with scenarios
 with keys.Keys, keys.KeyChecks = scenes.test_keys()
@@ -81,18 +84,14 @@ test "only engineers log readings, and only possible ones" {
   })
 }
 
-fn send_corrections(client: TestClient, entries: Str) -> Reply {
-  client.patch("/machines/1/log", `{"entries":[` + entries + "]}")
-}
-
 test "a slip that was copied into two entries is mended in both at once, and in the parts' ages" {
   with_field(field => {
     ann = field.engineer
     _ = add_past_part(ann, from: (0, 0), to: (100, 2100))
     _ = install_part(ann, day: 101, reading: 2100)
-    (second, third) = (`{"id":2,"reading":1200}`, `{"id":3,"reading":1200}`)
-    expect send_corrections(ann, each(second, third)).status() == 409
-    expect send_corrections(ann, "{second},{third}").int_at("hours") == 1200
+    (second, third) = (correction(2, reading: 1200), correction(3, reading: 1200))
+    expect correct_log(ann, [each(second, third)]).status() == 409
+    expect correct_log(ann, [second, third]).int_at("hours") == 1200
 
     _ = log_reading(ann, day: 200, reading: 1500)
     expect ann.get("/parts/1").int_at("hours") == 1200
@@ -105,13 +104,13 @@ test "a corrected time can't put two parts in a position, or a removal before it
     ann = field.engineer
     _ = add_past_part(ann, from: (10, 50), to: (20, 50))
     _ = install_part(ann, day: 25, reading: 50)
-    removal_in_february = `{"id":2,"at":"2020-02-01T00:00:00Z"}`
-    expect send_corrections(ann, removal_in_february).contains("another part")
-    expect send_corrections(ann, `{"id":2,"at":"2020-01-02T00:00:00Z"}`).status() == 409
-    expect send_corrections(ann, `{"id":2,"at":"2020-01-11T00:00:00Z"}`).status() == 409
+    removal_in_february = correction(2, on("2020-02-01"))
+    expect correct_log(ann, [removal_in_february]).contains("another part")
+    expect correct_log(ann, [correction(2, day: 1)]).status() == 409
+    expect correct_log(ann, [correction(2, day: 10)]).status() == 409
 
-    both = removal_in_february + `,{"id":3,"at":"2020-02-02T00:00:00Z"}`
-    expect send_corrections(ann, both).status() == 200
+    both = [removal_in_february, correction(3, on("2020-02-02"))]
+    expect correct_log(ann, both).status() == 200
     expect ann.get("/parts/1").text_at("removed_at") == "2020-02-01T00:00:00.000Z"
   })
 }
@@ -123,7 +122,7 @@ test "a meter replacement that's moved later no longer adds to the entries that 
     _ = replace_meter(ann, day: 10, reading: 200, new_reading: 50)
     _ = log_reading(ann, day: 20, reading: 150)
     expect hours_in_log(ann) == [100, 200, 300]
-    expect send_corrections(ann, `{"id":2,"at":"2020-02-01T00:00:00Z"}`).status() == 200
+    expect correct_log(ann, [correction(2, day: 31)]).status() == 200
     expect hours_in_log(ann) == [100, 150, 200] and ann.get("/parts/1").int_at("hours") == 100
   })
 }
@@ -134,13 +133,13 @@ test "a meter replacement can be taken back, unless later readings depend on it"
     _ = install_part(ann, day: 0, reading: 100)
     _ = replace_meter(ann, day: 50, reading: 600, new_reading: 0)
     _ = log_reading(ann, day: 100, reading: 80)
-    expect send_corrections(ann, `{"id":2,"uncounted_hours":30}`).int_at("hours") == 710
-    expect send_corrections(ann, `{"id":2,"new_reading":null}`).status() == 400
+    expect correct_log(ann, [EntryChange { id: 2, uncounted_hours: 30 }]).int_at("hours") == 710
+    expect correct_log(ann, [EntryChange { id: 2, new_reading: some(none) }]).status() == 400
     expect ann.delete("/machines/1/log/2").text_at("code") == "meter_runs_backward"
     expect ann.get("/parts/1").int_at("hours") == 610
 
     expect ann.delete("/machines/1/log/3").status() == 204
-    undone = send_corrections(ann, `{"id":2,"new_reading":null,"uncounted_hours":0}`)
+    undone = correct_log(ann, [EntryChange { id: 2, new_reading: some(none), uncounted_hours: 0 }])
     expect undone.int_at("hours") == 600
   })
 }

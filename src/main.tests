@@ -5,7 +5,8 @@ import server/request_search
 import server/scenarios { TestClient, anonymous }
 import server/two_worlds
 import ./scenes {
-  add_past_part, add_user, admin, install_part, log_reading, on_day, remove_part, with_server,
+  add_past_part, add_user, admin, correct_log, correction, install_part, log_reading, remove_part,
+  set_policy, with_server,
 }
 
 with scenarios
@@ -23,15 +24,14 @@ fn set_up_customer(name: Str) -> Customer {
   id = scenes.add_customer(name)
   engineer = add_user("{name}'s engineer", "engineer")
   analyst = add_user("{name}'s analyst", "reliability")
-  _ = analyst.patch("/part-types/1/policy", `{"min_at_risk":2,"target_survival":0.95}`)
+  _ = set_policy(analyst, min_at_risk: 2, target_survival: 0.95)
   machine = scenes.add_machine("{name}-1", id)
   other = scenes.add_machine("{name}-2", id)
   _ = add_past_part(engineer, (0, 0), (10, 100), position: "{name} jaw", machine: machine)
   belt = install_part(engineer, 0, 0, position: "{name} belt", variant: 2, machine: machine)
   _ = install_part(engineer, 10, 100, position: "{name} jaw", machine: machine)
   slip = log_reading(engineer, 49, 440, machine).int_at("id")
-  correction = on_day(50, 400).put("id", slip).finish()
-  _ = engineer.patch("/machines/{machine}/log", `{"entries":[` + correction + "]}")
+  _ = correct_log(engineer, [correction(slip, 50, 400)], machine)
   spare = log_reading(engineer, 60, 450, other).int_at("id")
 
   person = add_user(name, "customer", id)
@@ -82,7 +82,7 @@ fn add_neighbors() -> (TestClient, TestClient) {
 
 // Customer 1 gets a part that's due, on the strength of two failures in customer 2's machine.
 fn make_part_due(cy: TestClient, variant: Int) {
-  _ = admin().patch("/part-types/1/policy", `{"min_at_risk":2}`)
+  _ = set_policy(admin(), min_at_risk: 2)
   _ = scenes.add_machine("M-1", 1)
   _ = scenes.add_machine("M-2", 2)
   _ = install_part(admin(), day: 0, reading: 0, variant: variant)

@@ -7,7 +7,9 @@ import unicode
 import server/db
 import server/scenarios
 import server/test_db
-import ./scenes { add_past_part, admin, install_part, log_reading, on, on_day, with_field }
+import ./scenes {
+  add_past_part, admin, correct_log, correction, install_part, log_reading, on, on_day, with_field,
+}
 
 with scenarios
 with keys.Keys, keys.KeyChecks = scenes.test_keys()
@@ -68,8 +70,7 @@ test "nor can a corrected time put one there" {
   with_field(field => {
     _ = add_past_part(field.engineer, from: (0, 0), to: (10, 0), position: name)
     _ = install_part(field.engineer, day: 20, reading: 0, position: each(other_spellings))
-    overlap = `{"entries":[{"id":3,"at":"2020-01-05T00:00:00Z"}]}`
-    expect field.engineer.patch("/machines/1/log", overlap).status() == 409
+    expect correct_log(field.engineer, [correction(3, day: 4)]).status() == 409
   })
 }
 
@@ -178,8 +179,7 @@ test "any two spellings of a name are one, in each list and to each rule about p
       expect install_part(ann, 15, 0, b, machine: machine).status() == 409
       expect install_part(ann, 30, 0, b, machine: machine).text_at("position") == b
       entry = ann.get("/machines/{machine}/log").int_at("items.0.id")
-      overlap = `{"entries":[` + on_day(15, 0).put("id", entry).finish() + "]}"
-      expect ann.patch("/machines/{machine}/log", overlap).status() == 409
+      expect correct_log(ann, [correction(entry, 15, 0)], machine).status() == 409
 
       // Nor can two go in and out at one moment, even if another program adds the second.
       expect add_past_part(ann, (0, 0), (0, 0), position: a).status() == 201

@@ -1,7 +1,9 @@
 // A refusal says what's wrong, and what the caller can do about it.
 import keys
 import server/scenarios { Reply }
-import ./scenes { install_part, log_reading, on, on_day, send_self_reading, with_field }
+import ./scenes {
+  correct_log, correction, install_part, log_reading, on, send_self_reading, with_field,
+}
 
 with scenarios
 with keys.Keys, keys.KeyChecks = scenes.test_keys()
@@ -39,9 +41,8 @@ test "a correction that swaps two entries is told which time is taken, and chang
     ann = field.engineer
     for date in ["2025-01-10", "2025-01-20"] { _ = log_reading(ann, on(date), 7) }
     before = ann.get("/machines/1/log").body
-    swapped =
-      `{"entries":[{"id":1,"at":"2025-01-20T00:00:00Z"},{"id":2,"at":"2025-01-10T00:00:00Z"}]}`
-    expect_refusal(ann.patch("/machines/1/log", swapped), [
+    swapped = [correction(1, on("2025-01-20")), correction(2, on("2025-01-10"))]
+    expect_refusal(correct_log(ann, swapped), [
       "the machine already has an entry at 2025-01-20T00:00:00.000Z",
     ])
     expect ann.get("/machines/1/log").body == before
@@ -61,7 +62,7 @@ test "whichever write would run a meter backward, its sender is given each remed
       install_part(ann, day: 30, reading: 50, position: "belt"),
       scenes.add_past_part(ann, from: (20, 100), to: (30, 50), position: "belt"),
       scenes.remove_part(ann, 1, day: 30, reading: 50),
-      ann.patch("/machines/1/log", `{"entries":[{"id":2,"reading":400}]}`),
+      correct_log(ann, [correction(2, reading: 400)]),
       ann.delete("/machines/1/log/2"),
     ] {
       expect reply.text_at("code") == "meter_runs_backward"
@@ -86,8 +87,7 @@ test "any two moves are refused just if one meets another entry, and then that t
 
       // Each move takes one of the three entries to one of four days.
       moves = [n / 12, n % 12].map(move => (move / 4, move % 4))
-      bodies = moves.map(((entry, day)) => on_day(day, 7).put("id", ids[entry]).finish())
-      reply = ann.patch("/machines/{machine}/log", `{"entries":[` + bodies.join(",") + "]}")
+      reply = correct_log(ann, moves.map(((entry, day)) => correction(ids[entry], day, 7)), machine)
 
       var taken = List<Int>()
       for (entry, day) in moves {

@@ -2,7 +2,7 @@ import keys
 import server/scenarios { TestClient }
 import ./scenes {
   add_machine, add_past_part, install_part, json_rows, listed, log_reading, replace_meter,
-  with_field,
+  set_policy, with_field,
 }
 
 with scenarios
@@ -89,17 +89,18 @@ test "the suggested age follows the part type's policy" {
     (rita, path) = (field.analyst, "/part-types/1/survival")
     expect rita.get(path).text_at("summary.suggestion.verdict") == "too_few_parts"
 
-    _ = rita.patch("/part-types/1/policy", `{"min_at_risk":3,"target_survival":0.5}`)
+    _ = set_policy(rita, min_at_risk: 3, target_survival: 0.5)
     expect rita.get(path).json_at("summary.suggestion")
       == `{"verdict":"lasts_beyond","replace_at_hours":null,"lasts_beyond_hours":200}`
-    _ = rita.patch("/part-types/1/policy", `{"min_at_risk":2}`)
+    _ = set_policy(rita, min_at_risk: 2)
     expect rita.get(path).int_at("summary.suggestion.replace_at_hours") == 400
 
-    for bad in [`{"min_at_risk":1}`, `{"target_survival":1}`, `{"target_survival":0}`] {
-      expect rita.patch("/part-types/1/policy", bad).status() == 400
+    expect set_policy(rita, min_at_risk: 1).status() == 400
+    for bad in [1.0, 0.0] {
+      expect set_policy(rita, target_survival: bad).status() == 400
     }
 
-    expect field.engineer.patch("/part-types/1/policy", `{"min_at_risk":3}`).status() == 403
+    expect set_policy(field.engineer, min_at_risk: 3).status() == 403
   })
 }
 

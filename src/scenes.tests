@@ -1,6 +1,6 @@
 // Helpers for the tests that run the real server beside an empty database, on a simulated network
 // and clock. The clock starts on 2027-03-01, just after 09:00 UTC.
-import json
+import json { Json }
 import keys { FakeKeys }
 import time { Date }
 import server/db { Schema }
@@ -73,6 +73,19 @@ pub fn add_machine(serial: Str, customer_id: Int = 1, condition: Str = "dry") ->
   admin().post("/machines", body.put("condition", condition).finish()).int_at("id")
 }
 
+data PolicyChange is Json { min_at_risk: Int?, target_survival: F64? }
+
+// Sends just the fields that are given.
+pub fn set_policy(
+  client: TestClient,
+  min_at_risk: Int? = none,
+  target_survival: F64? = none,
+  part_type: Int = 1,
+) -> Reply {
+  body = json.encode(PolicyChange { min_at_risk, target_survival })
+  client.patch("/part-types/{part_type}/policy", body)
+}
+
 pub fn start_of_day(day: Int) -> Moment { Moment.from_seconds(1_577_836_800 + day * 86_400) }
 
 // The scenes count days from the start of 2020.
@@ -96,6 +109,23 @@ pub fn send_self_reading(client: TestClient, day: Int, reading: Int, machine: In
 pub fn replace_meter(client: TestClient, day: Int, reading: Int, new_reading: Int) -> Reply {
   body = on_day(day, reading).put("new_reading", new_reading).finish()
   client.post("/machines/1/meter-replacements", body)
+}
+
+// A field that's none is left out of the request, and a `new_reading` of `some(none)` is null.
+pub data EntryChange is Json {
+  id: Int,
+  at: Moment? = none,
+  reading: Int? = none,
+  new_reading: Int?? = none,
+  uncounted_hours: Int? = none,
+}
+
+pub fn correction(id: Int, day: Int? = none, reading: Int? = none) -> EntryChange {
+  EntryChange { id, at: day.map(each => start_of_day(each)), reading }
+}
+
+pub fn correct_log(client: TestClient, entries: [EntryChange], machine: Int = 1) -> Reply {
+  client.patch("/machines/{machine}/log", json.object().put("entries", entries).finish())
 }
 
 pub fn install_part(

@@ -3,7 +3,8 @@ import keys
 import tasks
 import server/scenarios { Reply, TestClient }
 import ./scenes {
-  Field, admin, install_part, log_reading, on, remove_part, replace_meter, with_field,
+  Field, admin, correct_log, correction, install_part, log_reading, on, remove_part, replace_meter,
+  set_policy, with_field,
 }
 
 with scenarios
@@ -18,7 +19,7 @@ const lists: [Str] = [
 // Runs a scene in which M-1's left jaw has run for 3,500 hours, and its right one failed at 3,000.
 fn with_overdue_jaw(scene: fn(Field)) {
   with_field(field => {
-    _ = field.analyst.patch("/part-types/1/policy", `{"min_at_risk":2}`)
+    _ = set_policy(field.analyst, min_at_risk: 2)
     for position in ["left jaw", "right jaw"] {
       _ = install_part(admin(), on("2025-01-01"), 0, position)
     }
@@ -84,26 +85,26 @@ fn Change.send(self, is_made: Bool) -> Reply {
   step = if is_made { 1 } else { 0 }
   (failed_on, read_on) = (on("2025-09-01"), on("2025-10-01"))
   match self {
-    :all_hours => correct([(2, failed_on, 3000 + 600 * step), (3, read_on, 3500 + 600 * step)])
-    :failure_age => correct([(2, failed_on, 3000 - 100 * step)])
-    :failure_time => correct([(2, failed_on - step, 3000), (3, read_on - step, 3500)])
-    :latest_entry => correct([(3, read_on + step, 3500 + 20 * step)])
+    :all_hours => correct_log(admin(), [
+      correction(2, failed_on, 3000 + 600 * step),
+      correction(3, read_on, 3500 + 600 * step),
+    ])
+    :failure_age => correct_log(admin(), [correction(2, failed_on, 3000 - 100 * step)])
+    :failure_time => correct_log(admin(), [
+      correction(2, failed_on - step, 3000),
+      correction(3, read_on - step, 3500),
+    ])
+    :latest_entry => correct_log(admin(), [correction(3, read_on + step, 3500 + 20 * step)])
     :failure_itself => if is_made {
       admin().delete("/parts/{admin().get("/machines/1/parts").int_at("items.1.id")}")
     } else {
       scenes.add_past_part(admin(), (on("2025-01-01"), 0), (failed_on, 3000))
     }
     :self_reading => scenes.send_self_reading(admin(), read_on + 10, 3500 + 100 * step)
-    :policy => admin().patch("/part-types/1/policy", "\{\"min_at_risk\":{2 + step}}")
+    :policy => set_policy(admin(), min_at_risk: 2 + step)
     :serial => admin().patch("/machines/1", "\{\"serial\":\"M-{1 + step}\"}")
     :owner => admin().patch("/machines/1", "\{\"customer_id\":{1 + step}}")
   }
-}
-
-// Each is an entry's id, day and reading.
-fn correct(entries: [(Int, Int, Int)]) -> Reply {
-  bodies = entries.map(((id, day, reading)) => scenes.on_day(day, reading).put("id", id).finish())
-  admin().patch("/machines/1/log", `{"entries":[` + bodies.join(",") + "]}")
 }
 
 test "a list that races with any write is just the one from before it, or the one from after" {
