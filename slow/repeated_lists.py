@@ -3,7 +3,7 @@ import json
 import statistics
 
 from harness import running_server
-from wide_catalog import DUE_LIST, PLAN, ask_as_small_customer, check_rows, fill_database, timed
+from wide_catalog import DUE_LIST, PLAN, ask_as_small_customer, check_rows, start_with_fleet, timed
 
 
 def ask_twelve_times(route):
@@ -14,7 +14,7 @@ def ask_twelve_times(route):
 
 
 for types in [50, 1000]:
-    fill_database(machines=5000, types=types)
+    start_with_fleet(machines=5000, types=types)
     replies = []
     for route in [DUE_LIST, PLAN]:
         with running_server():

@@ -9,49 +9,39 @@ import fractions
 import json
 import os
 
+from drawn_fleet import PARTS_PER_MACHINE, draw_fleet
 from harness import call, fetch, locked, running_server, sql
 
 PARTS = int(os.environ.get("PARTS", 100_000))
-PARTS_PER_MACHINE = 100
 MACHINES = PARTS // PARTS_PER_MACHINE
 LONG_LOG = 175_000  # A reading every hour for twenty years.
 
 
-def fill_database():
-    """All parts are of one type and one customer, which is the most work for each route. It's one
-    transaction, since a machine's hours have to be its latest entry's at each commit."""
-    sql(f"""
-      begin;
-      select setseed(0.5);
+def add_large_fleet():
+    """All parts are of one type and one customer, which is the most work for each route. Machine 1
+    has the long log."""
+    sql("""
       insert into customer (name) values ('Dairy');
       insert into condition (name) values ('dry'), ('wet');
       insert into supplier (name) values ('Adler'), ('Brandt');
       insert into part_type (number, name) values ('SJ-40', 'Sealing jaw');
       insert into variant (part_type_id, supplier, revision) values (1, 'Adler', 'A'), (1, 'Brandt', 'A');
-
-      create function pg_temp.at(hours bigint) returns timestamptz language sql
-        return timestamptz '2000-01-01Z' + hours * interval '1 hour';
-      insert into machine (serial, customer_id, condition, hours, read_at)
-        select 'M-' || n, 1, case n % 3 when 0 then 'wet' else 'dry' end, hours, pg_temp.at(hours)
-        from (select n, case n when 1 then {LONG_LOG} else (random() * 60000)::bigint end as hours
-              from generate_series(1, {MACHINES}) n) drawn order by n;
-
-      create temporary table planned as
-        select *, case when life <= hours then life end as removed from (
-          select machine.*, n, 1 + (sqrt(-ln(1 - random())) * (20000 + n % 2 * 9000))::bigint as life
-          from machine, generate_series(1, {PARTS_PER_MACHINE}) n) drawn;
-
+    """)
+    draw_fleet(
+        MACHINES,
+        customer_id="1",
+        condition="case n % 3 when 0 then 'wet' else 'dry' end",
+        hours=f"case n when 1 then {LONG_LOG} else (random() * 60000)::bigint end",
+        variant_id="1 + n % 2",
+        typical_life="20000 + n % 2 * 9000",
+        removal_reason="case n % 5 when 0 then 'precaution' else 'failure' end",
+    )
+    sql(f"""
+      begin;
       insert into entry (machine_id, at, reading, uncounted_hours, machine_hours, logged_by)
-        select id, pg_temp.at(hours), hours, 0, hours, 1 from (
-          select id, hours from machine union select id, 0 from machine
-          union select id, removed from planned where removed is not null
-          union select 1, generate_series(0, {LONG_LOG})) moments;
-      insert into part (machine_id, position, variant_id, condition, installed_at, installed_hours,
-                        removed_at, removed_hours, removal_reason)
-        select id, 'P' || n, 1 + n % 2, condition, pg_temp.at(0), 0, pg_temp.at(removed), removed,
-          case when removed is null then null when n % 5 = 0 then 'precaution' else 'failure' end
-        from planned;
-      analyze machine, variant, entry, part;
+        select 1, timestamptz '2000-01-01Z' + n * interval '1 hour', n, 0, n, 1
+        from generate_series(0, {LONG_LOG}) n on conflict do nothing;
+      analyze entry;
       commit;
     """)
 
@@ -258,7 +248,7 @@ def check_long_history():
 
 
 with running_server():
-    fill_database()
+    add_large_fleet()
     check_reports()
     check_set_by("/customers/1/due-parts")
     check_longest_list("/customers/1/due-parts?within_hours=999999")

@@ -8,54 +8,40 @@ import functools
 import json
 import time
 
+from drawn_fleet import draw_fleet
 from harness import call, fetch, running_server, sql, start_afresh
 
 UNTIL = "2003-01-01"
 DUE_LIST, PLAN = "due-parts", f"service-plan?until={UNTIL}"
 
 
-def fill_database(machines, types, revisions=2, conditions=8):
-    """Each machine has run without a stop since 2000, when it got 100 parts. Customer 1 has up to
-    2,000, customer 2 up to 200, and the last customer five. Every part has a position of its own,
-    so the triggers that check that are left out, which saves most of the time."""
+def start_with_fleet(machines, types, revisions=2, conditions=8):
+    """Customer 1 has up to 2,000 machines, customer 2 up to 200, and the last customer five. Every
+    part has a position of its own, so the triggers that check that are left out, which saves most
+    of the time."""
     start_afresh()
-    large = min(2000, machines - 5)
     sql(f"""
-      alter table part disable trigger user;
-      begin;
-      select setseed(0.5);
       insert into customer (name) select 'C-' || n from generate_series(1, 600) n;
       insert into condition (name) select 'condition ' || n from generate_series(0, {conditions - 1}) n;
       insert into supplier (name) values ('Adler'), ('Brandt');
       insert into part_type (number, name) select 'T-' || n, 'Part' from generate_series(1, {types}) n;
       insert into variant (part_type_id, supplier, revision)
         select part_type.id, supplier.name, 'R' || n from part_type, supplier, generate_series(1, {revisions}) n;
-
-      create function pg_temp.at(hours bigint) returns timestamptz language sql
-        return timestamptz '2000-01-01Z' + hours * interval '1 hour';
-      insert into machine (serial, customer_id, condition, hours, read_at)
-        select 'M-' || n, case when n <= {large} then 1 when n <= 2200 then 2 else 3 + (n - 2201) / 5 end,
-          'condition ' || n % {conditions}, hours, pg_temp.at(hours)
-        from (select n, (random() * 30000)::bigint as hours from generate_series(1, {machines}) n) drawn order by n;
-
-      create temporary table planned as
-        select *, case when life <= hours then life end as failed from (
-          select machine.*, n, 1 + floor(random() * {types * 2 * revisions})::bigint as variant_id,
-            1 + (20000 * sqrt(-ln(1 - random())))::bigint as life
-          from machine, generate_series(1, 100) n) drawn;
-
-      insert into entry (machine_id, at, reading, uncounted_hours, machine_hours, logged_by)
-        select id, pg_temp.at(hours), hours, 0, hours, 1 from (
-          select id, hours from machine union select id, 0 from machine
-          union select id, failed from planned where failed is not null) moments;
-      insert into part (machine_id, position, variant_id, condition, installed_at, installed_hours,
-                        removed_at, removed_hours, removal_reason)
-        select id, 'P' || n, variant_id, condition, pg_temp.at(0), 0, pg_temp.at(failed), failed,
-          case when failed is not null then 'failure' end
-        from planned;
+      alter table part disable trigger user;
+    """)
+    large = min(2000, machines - 5)
+    draw_fleet(
+        machines,
+        customer_id=f"case when n <= {large} then 1 when n <= 2200 then 2 else 3 + (n - 2201) / 5 end",
+        condition=f"'condition ' || n % {conditions}",
+        hours="(random() * 30000)::bigint",
+        variant_id=f"1 + floor(random() * {types * 2 * revisions})::bigint",
+        typical_life="20000",
+        removal_reason="'failure'",
+    )
+    sql("""
       update part set id = id * 10000000 where id % 10000 = 0;  -- Parts are read by ranges of ids.
-      analyze machine, part_type, variant, entry, part;
-      commit;
+      analyze part;
       alter table part enable trigger user;
     """)
 
@@ -176,16 +162,16 @@ def quick_reply(route, limit):
 def check_any_catalog():
     """The same number of parts take about as long, in whichever way they're split into groups, and
     whoever has asked before."""
-    fill_database(machines=1000, types=1)
+    start_with_fleet(machines=1000, types=1)
     with running_server():
         usual = {route: timed(route)[1] for route in [DUE_LIST, PLAN]}
 
     for types, revisions, conditions in [(1500, 2, 8), (1, 3000, 8), (10, 2, 1000)]:
-        fill_database(1000, types, revisions, conditions)
+        start_with_fleet(1000, types, revisions, conditions)
         check_rows(*(quick_reply(route, 4 * usual[route] + 0.5) for route in [DUE_LIST, PLAN]))
 
 
 if __name__ == "__main__":
-    fill_database(machines=2005, types=5000)
+    start_with_fleet(machines=2005, types=5000)
     check_first_replies()
     check_any_catalog()
