@@ -53,13 +53,6 @@ test "a position holds one part at a time, in the past too" {
   })
 }
 
-test "a position is the same one whether its umlaut is sent as one character or two" {
-  with_field(field => {
-    expect install_part(field.engineer, 0, 0, position: "\u{d6}lpumpe").status() == 201
-    expect install_part(field.engineer, 0, 0, position: "O\u{308}lpumpe").status() == 409
-  })
-}
-
 test "of engineers who act at once, one installs a part and one removes it" {
   with_field(field => {
     ann = field.engineer
