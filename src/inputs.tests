@@ -93,3 +93,22 @@ test "a caller who may not ask is told that, and not what's misspelled" {
     }
   })
 }
+
+test "an unknown parameter is refused before a missing row, and that before an unlisted name" {
+  with_field(field => {
+    rita = field.analyst
+    for path in [
+      "/customers/99/due-parts?",
+      "/customers/99/service-plan?until=2025-12-31&",
+      "/part-types/99/survival?",
+    ] {
+      refused = rita.get("{path}x=1")
+      expect refused.status() == 400 and refused.text_at("field") == "x"
+      expect rita.get(path).status() == 404
+    }
+
+    expect rita.get("/part-types/99/survival?supplier=Nobody").status() == 404
+    negative = rita.get("/customers/1/due-parts?within_hours=-1")
+    expect negative.status() == 400 and negative.text_at("field") == "within_hours"
+  })
+}

@@ -2,8 +2,8 @@ import keys
 import tasks
 import server/scenarios { Reply, TestClient }
 import ./scenes {
-  EntryChange, add_past_part, correct_log, correction, install_part, log_reading, on, replace_meter,
-  with_field,
+  EntryChange, add_past_part, add_user, admin, correct_log, correction, install_part, listed,
+  log_reading, on, replace_meter, with_field,
 }
 
 with scenarios
@@ -153,5 +153,36 @@ test "an entry can't be withdrawn before its part, or through another machine" {
     expect ann.delete("/parts/1").status() == 204 and ann.get("/parts/1").status() == 404
     expect ann.delete("/machines/1/log/1").status() == 204
     expect ann.get("/machines/1").json_at("hours") == "null"
+  })
+}
+
+test "an entry is logged by whoever last changed it, and not by one who only repeats it" {
+  with_field(field => {
+    (ann, ben) = (field.engineer, add_user("ben", "engineer"))
+    expect listed(admin().get("/accounts"), "items", "id name")
+      == "1 admin, 2 ann, 3 rita, 4 cy, 5 ben"
+    first = log_reading(ann, on("2025-01-01"), 100)
+    again = log_reading(ben, on("2025-01-01"), 100)
+    expect again.status() == 201 and again.body == first.body and again.int_at("logged_by") == 2
+
+    expect correct_log(ben, [correction(1, reading: 110)]).status() == 200
+    expect listed(ann.get("/machines/1/log"), "items", "reading logged_by") == "110 5"
+    empty = correct_log(ben, [])
+    expect empty.status() == 400 and empty.text_at("field") == "entries"
+  })
+}
+
+test "an idempotency key stands for one request from one account" {
+  with_field(field => {
+    ann = field.engineer.with_header("idempotency-key", "k")
+    first = log_reading(ann, on("2025-01-01"), 100)
+    again = log_reading(ann, on("2025-01-01"), 100)
+    expect first.status() == 201 and again.status() == 201 and again.body == first.body
+
+    reused = log_reading(ann, on("2025-01-02"), 110)
+    expect reused.status() == 409 and reused.text_at("code") == "key_reused"
+    expect hours_in_log(field.engineer) == [100]
+    ben = add_user("ben", "engineer").with_header("idempotency-key", "k")
+    expect log_reading(ben, on("2025-01-02"), 110).status() == 201
   })
 }

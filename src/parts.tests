@@ -1,7 +1,10 @@
 import keys
 import tasks
-import server/scenarios
-import ./scenes { add_past_part, install_part, log_reading, remove_part, replace_meter, with_field }
+import server/scenarios { Reply }
+import ./scenes {
+  add_past_part, admin, install_part, listed, log_reading, on, on_day, remove_part, replace_meter,
+  with_field,
+}
 
 with scenarios
 with keys.Keys, keys.KeyChecks = scenes.test_keys()
@@ -123,5 +126,27 @@ test "a part keeps the working condition that it was installed in" {
     expect install_part(ann, day: 0, reading: 0, position: "belt").text_at("condition") == "wet"
     expect ann.get("/parts/1").text_at("condition") == "dry"
     expect install_part(ann, 0, 0, position: "knife", variant: 9).text_at("field") == "variant_id"
+  })
+}
+
+fn install_in(condition: Str, date: Str, reading: Int, position: Str) -> Reply {
+  body = on_day(on(date), reading).put("position", position).put("variant_id", 1)
+  admin().post("/machines/1/parts", body.put("condition", condition).finish())
+}
+
+test "a part may work in another condition than its machine, if that's spelled as it's listed" {
+  with_field(field => {
+    ann = field.engineer
+    _ = install_in("wet", "2025-01-01", 0, "left jaw")
+    _ = install_part(ann, on("2025-01-01"), 0, "right jaw")
+    _ = remove_part(ann, 1, on("2025-03-01"), 1000)
+    comparison = field.analyst.get("/part-types/1/comparison?by=condition")
+    expect listed(comparison, "groups", "name summary.running summary.failed") == "dry 1 0, wet 0 1"
+    expect ann.get("/machines/1").text_at("condition") == "dry"
+    expect listed(ann.get("/machines/1/parts?running=false"), "items", "position") == "left jaw"
+
+    refused = install_in("WET", "2025-04-01", 1500, "third jaw")
+    expect refused.status() == 400 and refused.text_at("field") == "condition"
+    expect ann.get("/machines/1").int_at("hours") == 1000
   })
 }

@@ -2,7 +2,7 @@ import keys
 import server/scenarios { Reply }
 import ./scenes {
   Field, add_customer, add_machine, add_past_part, add_user, admin, install_part, listed,
-  log_reading, on, replace_meter, send_self_reading, with_field,
+  log_reading, on, replace_meter, send_self_reading, set_policy, with_field,
 }
 
 with scenarios
@@ -158,6 +158,38 @@ test "totals count each part type over its variants, in order of number" {
   })
 }
 
+// Gives M-1 two parts of a variant on 1 January. The second fails on 1 March, at 1,000 hours.
+fn log_pair(name: Str, variant: Int = 1) {
+  start = on("2025-01-01")
+  _ = install_part(admin(), start, 0, "left {name}", variant)
+  _ = add_past_part(
+    admin(),
+    (start, 0),
+    (on("2025-03-01"), 1000),
+    "failure",
+    "right {name}",
+    variant,
+  )
+}
+
+test "rows that tie are in order of id, and totals in order of their numbers' characters" {
+  with_field(field => {
+    _ = field.analyst.post("/part-types", `{"number":"SJ-100","name":"Wide jaw"}`)
+    _ = field.analyst.post("/part-types/2/variants", `{"supplier":"Adler","revision":"A"}`)
+    for id in [1, 2] { _ = set_policy(field.analyst, min_at_risk: 2, part_type: id) }
+    log_pair("jaw")
+    log_pair("wide jaw", variant: 4)
+
+    plan = plan_until(field, "2025-12-31")
+    for reply in [field.customer.get("/customers/1/due-parts"), plan] {
+      expect listed(reply, "parts", "part_number position hours_left set_by.position")
+        == "SJ-40 left jaw 0 right jaw, SJ-100 left wide jaw 0 right wide jaw"
+    }
+
+    expect listed(plan, "totals", "part_number quantity") == "SJ-100 1, SJ-40 1"
+  })
+}
+
 test "a plan needs a date, and a customer sees only their own" {
   with_jaws(field => {
     path = "/customers/1/service-plan"
@@ -256,5 +288,25 @@ test "a self-reading is ignored only while the log rules it out" {
       expect field.engineer.delete("/machines/1/log/{entry}").status() == 204
       expect forecast(field) == from_may
     }
+  })
+}
+
+test "a machine's parts, failures and self-reading go with it to a new owner" {
+  with_field(field => {
+    _ = set_policy(field.analyst, min_at_risk: 2)
+    log_pair("jaw")
+    expect send_self_reading(field.customer, on("2025-04-11"), 1500).status() == 201
+    buyer = add_user("bo", "customer", add_customer("Bakery"))
+    expect field.engineer.patch("/machines/1", `{"customer_id":2}`).status() == 200
+
+    plan = buyer.get("/customers/2/service-plan?until=2025-12-31")
+    fields = "position hours hours_left self_read hours_per_day due_on set_by.position"
+    expect listed(plan, "parts", fields) == "left jaw 1500 -500 true 15.00 2025-04-11 right jaw"
+    expect listed(buyer.get("/customers/2/due-parts"), "parts", "position hours hours_left")
+      == "left jaw 1000 0"
+
+    expect plan_until(field, "2025-12-31").body
+      == `{"parts":[],"unplanned":[],"later":0,"totals":[]}`
+    expect field.customer.get("/customers/1/due-parts").int_at("running") == 0
   })
 }
