@@ -11,9 +11,9 @@ import server/http { SignedIn }
 import server/row_ids
 import server/tables
 import server/verbs { NoDatabase }
-import ./due { RunningPart }
 import ./failures { FailedPart }
 import ./fleet { FleetMachine, FleetPart }
+import ./running_parts { RunningPart }
 import ./self_readings { LatestEntry }
 import ./usage { Base }
 

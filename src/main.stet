@@ -2,9 +2,9 @@
 // copies can share the database. NOTES.md has the rules that must always hold.
 //
 // The calculations use no database: meter.stet has a machine's hours, life.stet a part's age,
-// survival.stet the tables, advice.stet the replacement ages, statistics.stet the comparisons and
-// pace.stet the dates. database.stet has the schema, access.stet says who may do what, and
-// `add_routes` leads to the rest.
+// survival.stet the tables, advice.stet a group's replacement age, due_ages.stet each running
+// part's, statistics.stet the comparisons and pace.stet the dates. database.stet has the schema,
+// access.stet says who may do what, and `add_routes` leads to the rest.
 
 import cores
 import keys

@@ -6,11 +6,13 @@ import server/db
 import server/http
 import server/verbs { Verbs }
 import ./access { Viewer }
-import ./due { DuePart, Guidance, RunningPart }
+import ./due_ages { Guidance, fails_early, is_due_within, limit_after, peers_of }
+import ./due_rows { DuePart }
 import ./failures
 import ./fleet { Cohorts }
 import ./inputs
 import ./pace { HoursPerDay }
+import ./running_parts { RunningPart }
 import ./snapshot
 import ./usage { Usage, Usages }
 
@@ -54,9 +56,9 @@ fn show_plan(viewer: Viewer, request: http.Request, id: Int, query: http.Later<H
 
   until = inputs.exact_query(request, query).until
   snapshot.run(tx => {
-    running = due.running_parts(edit tx, viewer, id)
+    running = running_parts.load(edit tx, viewer, id)
     usages = usage.load(edit tx, viewer, Set.of(running.map(part => part.machine_id)).keys())
-    cohorts = due.load_cohorts(edit tx, viewer, running)
+    cohorts = running_parts.load_cohorts(edit tx, viewer, running)
     var plan = request.compute(() => service_plan(running, usages, cohorts, until))
     named =
       failures.load(edit tx, viewer, Set.of(plan.parts.map(row => row.part.value.group_age())))
@@ -93,7 +95,7 @@ fn place(logged: RunningPart, guidance: Guidance, machine: Usage, until: Date) -
   }
 
   :planned(Planned {
-    part: Flat(due.due_part(part, limit)),
+    part: Flat(due_rows.due_part(part, limit)),
     due_on,
     self_read: machine.latest.self_read,
     hours_per_day: machine.pace?.hours_per_day(),
@@ -126,8 +128,8 @@ spec type Section = parts | unplanned(Reason) | later
 
 spec fn section_for(part: RunningPart, usages: Usages, cohorts: Cohorts, until: Date) -> Section? {
   machine = try usages.get(part.machine_id)
-  limit = due.limit_after(part, age_of(part, machine), cohorts) else return :unplanned(
-    if due.fails_early(part, cohorts) { :early_failures } else { :no_suggestion }
+  limit = limit_after(part, age_of(part, machine), cohorts) else return :unplanned(
+    if fails_early(part, cohorts) { :early_failures } else { :no_suggestion }
   )
 
   left = limit.hours - age_of(part, machine)
@@ -144,7 +146,7 @@ spec fn Planned.describes(self, part: RunningPart, usages: Usages, cohorts: Coho
       == (part.position, part.part_number, part.part_name)
     and row.read_at == machine.latest.point.at
     and @self_read == machine.latest.self_read
-    and due.limit_after(part, age, cohorts) is some(limit)
+    and limit_after(part, age, cohorts) is some(limit)
     and (row.hours, row.replace_at_hours, row.basis) == (age, limit.hours, limit.basis)
     and row.hours_left == limit.hours - age
     and row.is_due == (age >= limit.hours)
@@ -166,8 +168,8 @@ spec fn Planned.is_dated_by(self, machine: Usage) -> Bool {
 spec fn Planned.has_sound_age(self, part: RunningPart, cohorts: Cohorts) -> Bool {
   DuePart { id, basis, replace_at_hours, is_due, .. } = @part.value
   part.id == id
-    and due.group_of(part, basis).supports(replace_at_hours, cohorts)
-    and (is_due or not due.group_of(part, :same_condition).contradicts(replace_at_hours, cohorts))
+    and peers_of(part, basis).supports(replace_at_hours, cohorts)
+    and (is_due or not peers_of(part, :same_condition).contradicts(replace_at_hours, cohorts))
 }
 
 spec fn Unplanned.explains(
@@ -215,7 +217,7 @@ fn service_plan(running: [RunningPart], usages: Usages, cohorts: Cohorts, until:
 
   // No self-reading, pace or date hides a part that's due on the due list.
   claim every part in running {
-    if due.is_due_within(part, cohorts, 0) {
+    if is_due_within(part, cohorts, 0) {
       any row in result.parts { row.part.value.id == part.id }
     }
   }
@@ -232,7 +234,7 @@ fn service_plan(running: [RunningPart], usages: Usages, cohorts: Cohorts, until:
   claim every i in 1..result.unplanned.size { result.unplanned[i - 1].id <= result.unplanned[i].id }
   claim result.totals == totals_of(result.parts)
 
-  guidance = due.guidance_for(running, cohorts)
+  guidance = due_ages.guidance_for(running, cohorts)
   var parts = List<Planned>(), unplanned = List<Unplanned>(), later = 0
   for index, part in running {
     invariant every id: Int {
