@@ -165,15 +165,19 @@ pub Basis is Json
 
 pub data Limit { hours: Size, basis: Basis }
 
-// `own` is the advice for the part's variant in its working condition, and `wider` is for that
-// variant in all conditions.
-pub fn limit(own: Advice, wider: Advice) -> Limit? {
+// Parts that have an age of their own never borrow one.
+pub fn Advice.may_borrow(self) -> Bool { self is not :replace_at(_) }
+
+// `own` is the advice for the part's variant in its working condition. `wider` is for that variant
+// in all conditions, and is only needed if `own` may borrow.
+pub fn limit(own: Advice, wider: Advice?) -> Limit? {
   claim if result is some(found) {
-    (if found.basis is :same_condition { own } else { wider }) == :replace_at(found.hours)
+    source = if found.basis is :same_condition { some(own) } else { wider }
+    source == some(Advice.replace_at(found.hours))
   }
 
   claim if own is :replace_at(hours) { result == some(Limit { hours, basis: :same_condition }) }
-  claim if wider is :replace_at(hours) and result is none {
+  claim if wider is some(:replace_at(hours)) and result is none {
     own is :fails_when_new or own is :lasts_beyond(known) and hours <= known
   }
 
@@ -183,7 +187,7 @@ pub fn limit(own: Advice, wider: Advice) -> Limit? {
 
   if own is :replace_at(hours) { return Limit { hours, basis: :same_condition } }
   if own is :fails_when_new { return none }
-  :replace_at(hours) = wider else return none
+  some(:replace_at(hours)) = wider else return none
   if own is :lasts_beyond(known) and hours <= known { return none }
   Limit { hours, basis: :all_conditions }
 }

@@ -11,6 +11,11 @@ import ./survival { observed_at }
 // `condition`, it's the variant in all of them.
 pub data Peers { variant_id: Int, condition: Text?, policy: Policy }
 
+pub fn Peers.new(part: RunningPart, basis: Basis) -> Peers {
+  condition = if basis is :same_condition { some(part.condition) } else { none }
+  Peers { variant_id: part.variant_id, condition, policy: part.policy }
+}
+
 spec fn Peers.lives(self, cohorts: Cohorts) -> [Life] {
   fleet.lives_of(cohorts, @variant_id, @condition)
 }
@@ -97,8 +102,8 @@ pub spec fn fails_early(part: RunningPart, cohorts: Cohorts) -> Bool {
 // What the fleet says about one part, however long it has run.
 pub data Guidance { suggested: Limit?, fails_early: Bool }
 
-fn Guidance.new(own: Finding, wider: Finding) -> Guidance {
-  suggested = advice.limit(own.advice, wider.advice)
+fn Guidance.new(own: Finding, wider: Advice?) -> Guidance {
+  suggested = advice.limit(own.advice, wider)
   is_contradicted =
     suggested is some(limit) and limit.basis is :all_conditions and own.contradicts(limit.hours)
   Guidance { suggested, fails_early: own.advice is :fails_when_new or is_contradicted }
@@ -110,7 +115,11 @@ pub fn Guidance.limit_at(self, hours: Int) -> Limit? {
   if @fails_early and hours < limit.hours { none } else { limit }
 }
 
-// A group is assessed only once, and all conditions together only if a part may have to borrow.
+// Many parts have the same peers, which are assessed only once.
+fn Peers.cached_finding(self, edit known: Map<Peers, Finding>, cohorts: Cohorts) -> Finding {
+  known.get_or_insert_by(self, () => @finding(cohorts))
+}
+
 pub fn guidance_for(running: [RunningPart], cohorts: Cohorts) -> List<Guidance> {
   claim result.size == running.size
   claim every i, part in running {
@@ -167,15 +176,15 @@ pub fn guidance_for(running: [RunningPart], cohorts: Cohorts) -> List<Guidance> 
       }
     }
 
-    own = Peers { variant_id: part.variant_id, condition: part.condition, policy: part.policy }
-    finding = known.get_or_insert_by(own, () => own.finding(cohorts))
-    if finding.advice is :replace_at(hours) {
-      suggested = Limit { hours, basis: :same_condition }
-      guidance.push(Guidance { suggested, fails_early: false })
+    // Assessing all conditions sorts the variant's parts again, so it's done only if needed.
+    own = Peers(part, :same_condition).cached_finding(edit known, cohorts)
+    wider = if own.advice.may_borrow() {
+      some(Peers(part, :all_conditions).cached_finding(edit known, cohorts).advice)
     } else {
-      wider = Peers { variant_id: part.variant_id, condition: none, policy: part.policy }
-      guidance.push(Guidance(finding, known.get_or_insert_by(wider, () => wider.finding(cohorts))))
+      none
     }
+
+    guidance.push(Guidance(own, wider))
   }
 
   guidance

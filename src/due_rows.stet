@@ -1,7 +1,7 @@
 // The row that a due list or a plan has for a part with a replacement age.
 import json { Json }
 import ./advice { Basis, Limit }
-import ./due_ages { peers_of }
+import ./due_ages { Peers, peers_of }
 import ./failures { Failure, Failures, GroupAge }
 import ./running_parts { RunningPart }
 
@@ -58,7 +58,7 @@ pub spec fn DuePart.has_own_source(self, part: RunningPart) -> Bool {
 
 pub fn due_part(part: RunningPart, limit: Limit) -> DuePart {
   hours = part.hours()
-  condition = if limit.basis is :same_condition { some(part.condition) } else { none }
+  Peers { variant_id, condition, .. } = Peers(part, limit.basis)
   DuePart {
     id: part.id,
     machine_id: part.machine_id,
@@ -72,6 +72,6 @@ pub fn due_part(part: RunningPart, limit: Limit) -> DuePart {
     hours_left: limit.hours - hours,
     is_due: hours >= limit.hours,
     basis: limit.basis,
-    source: GroupAge { variant_id: part.variant_id, condition, hours: limit.hours },
+    source: GroupAge { variant_id, condition, hours: limit.hours },
   }
 }
