@@ -1,6 +1,6 @@
 // The age at which each running part falls due, on a due list and in a plan.
 import ./advice { Advice, Basis, Limit, Policy }
-import ./fleet { Cohorts }
+import ./fleet { Cohort, Cohorts }
 import ./life { Life }
 import ./running_parts { RunningPart }
 import ./survival { observed_at }
@@ -18,6 +18,13 @@ pub fn Peers.new(part: RunningPart, basis: Basis) -> Peers {
 
 spec fn Peers.lives(self, cohorts: Cohorts) -> [Life] {
   fleet.lives_of(cohorts, @variant_id, @condition)
+}
+
+fn Peers.cohorts_in(self, cohorts: Cohorts) -> List<Cohort> {
+  claim fleet.lives_among(cohorts, result) == @lives(cohorts)
+
+  condition = @condition else return fleet.cohorts_of(cohorts, @variant_id)
+  [Cohort { variant_id: @variant_id, condition }]
 }
 
 // Enough of the group's parts have reached the age, and one of them really failed at it.
@@ -49,7 +56,7 @@ fn Peers.finding(self, cohorts: Cohorts) -> Finding {
 
   claim every hours: Int { result.contradicts(hours) == @contradicts(hours, cohorts) }
 
-  lives = fleet.gather(cohorts, @variant_id, @condition)
+  lives = fleet.pool(cohorts, @cohorts_in(cohorts))
   assessment = advice.assess(lives, @policy)
   Finding {
     advice: assessment.advice,

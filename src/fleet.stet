@@ -5,7 +5,10 @@ import ./access { Viewer }
 import ./life { Life, Span }
 
 // A cohort is the parts of one variant in one working condition, and every group is made of these.
-// They're kept by variant and then by condition, so that finding a group's takes no search.
+pub data Cohort { variant_id: Int, condition: Text }
+
+// Each cohort's parts, by variant and then by condition, so that a variant's take no search to
+// find. search.
 pub type Cohorts = Map<Int, Map<Text, List<Life>>>
 
 pub data Observation is Row { machine_id: Int, variant_id: Int, condition: Text, span: Span }
@@ -88,6 +91,55 @@ fn add_parts(edit cohorts: Cohorts, parts: [Observation], hours: Hours) {
   }
 }
 
+// ## Making groups of cohorts
+
+spec fn Cohort.is_in(self, cohorts: Cohorts) -> Bool {
+  cohorts.get(@variant_id) is some(by_condition) and by_condition.has(@condition)
+}
+
+pub fn cohorts_of(cohorts: Cohorts, variant_id: Int) -> List<Cohort> {
+  claim every cohort: Cohort {
+    result.count_of(cohort)
+      == if cohort.variant_id == variant_id and cohort.is_in(cohorts) { 1 } else { 0 }
+  }
+
+  claim lives_among(cohorts, result) == lives_of(cohorts, variant_id, none)
+
+  by_condition = cohorts.get(variant_id) else return []
+  own = by_condition.keys().map(condition => Cohort { variant_id, condition })
+  proof flat_map_same(
+    own,
+    cohort => lives_in(cohorts, cohort.variant_id, cohort.condition),
+    by_condition.entry_list(),
+    each => each.value,
+  )
+  own
+}
+
+pub fn all_cohorts(cohorts: Cohorts) -> List<Cohort> {
+  claim every cohort: Cohort {
+    result.count_of(cohort) == if cohort.is_in(cohorts) { 1 } else { 0 }
+  }
+
+  var all = List<Cohort>()
+  ids = cohorts.keys()
+  for done, id in ids {
+    invariant every cohort: Cohort {
+      all.count_of(cohort)
+        == if cohort.is_in(cohorts) { ids[..done].count_of(cohort.variant_id) } else { 0 }
+    }
+
+    all.append(cohorts_of(cohorts, id))
+  }
+
+  all
+}
+
+// The parts of each chosen cohort, once, and no others.
+pub spec fn lives_among(cohorts: Cohorts, chosen: [Cohort]) -> [Life] {
+  chosen.flat_map(cohort => lives_in(cohorts, cohort.variant_id, cohort.condition))
+}
+
 // One variant's parts, once each and no others. With no `condition`, that's in all of them.
 pub spec fn lives_of(cohorts: Cohorts, variant_id: Int, condition: Text?) -> [Life] {
   if condition is some(name) { return lives_in(cohorts, variant_id, name) }
@@ -95,13 +147,14 @@ pub spec fn lives_of(cohorts: Cohorts, variant_id: Int, condition: Text?) -> [Li
   by_condition.entry_list().flat_map(each => each.value)
 }
 
-pub fn gather(cohorts: Cohorts, variant_id: Int, condition: Text?) -> List<Life> {
-  claim result == lives_of(cohorts, variant_id, condition)
-
-  by_condition = cohorts.get(variant_id) else return []
-  if condition is some(name) { return by_condition.get(name) else [] }
+pub fn pool(cohorts: Cohorts, chosen: [Cohort]) -> List<Life> {
+  claim result == lives_among(cohorts, chosen)
 
   var pooled = List<Life>()
-  for _, lives in by_condition { pooled.extend(lives) }
+  for cohort in chosen {
+    by_condition = cohorts.get(cohort.variant_id) else continue
+    if by_condition.get(cohort.condition) is some(lives) { pooled.extend(lives) }
+  }
+
   pooled
 }

@@ -8,7 +8,7 @@ import server/verbs { Verbs }
 import ./access { Analyst }
 import ./advice { Advice, Assessment, Policy }
 import ./catalog
-import ./fleet { Cohorts }
+import ./fleet { Cohort, Cohorts, all_cohorts, lives_among, pool }
 import ./inputs { Name }
 import ./life { Life }
 import ./snapshot
@@ -29,12 +29,10 @@ data Filter is http.Query {
 }
 
 data Variant is Row { id: Int, supplier: Text, revision: Text }
+type Variants = Map<Int, Variant>
 
-data Cohort { variant_id: Int, supplier: Text, revision: Text, condition: Text }
-type NamedCohorts = Map<Cohort, List<Life>>
-
-// Returns a part type's policy, and those of its parts that pass the filter.
-fn load(analyst: Analyst, id: Int, filter: Filter) -> (Policy, NamedCohorts) {
+// Returns a part type's policy, and those of its variants and parts that pass the filter.
+fn load(analyst: Analyst, id: Int, filter: Filter) -> (Policy, Variants, Cohorts) {
   // All that it reads is of one moment.
   claim never uses db.Db except [db.long_snapshot, db.Tx.one, db.Tx.all, db.Tx.find]
   claim db.long_snapshot.calls.size <= 1
@@ -52,72 +50,8 @@ fn load(analyst: Analyst, id: Int, filter: Filter) -> (Policy, NamedCohorts) {
       """)
     variants = Map.of(chosen, variant => (variant.id, variant))
     cohorts = fleet.load(edit tx, employee.viewer, variants.keys(), filter.condition)
-    (part_type.policy, name_cohorts(cohorts, variants))
+    (part_type.policy, variants, cohorts)
   })
-}
-
-spec fn Cohort.is_named_by(self, variants: Map<Int, Variant>) -> Bool {
-  variants.get(@variant_id) is some(variant)
-    and (@supplier, @revision) == (variant.supplier, variant.revision)
-}
-
-spec fn Cohort.lives_in(self, cohorts: Cohorts) -> [Life] {
-  fleet.lives_in(cohorts, @variant_id, @condition)
-}
-
-fn name_cohorts(cohorts: Cohorts, variants: Map<Int, Variant>) -> NamedCohorts {
-  // Each cohort keeps its parts, under its own variant's supplier and revision, and no other's.
-  claim every cohort, lives in result {
-    cohort.is_named_by(variants) and lives == cohort.lives_in(cohorts)
-  }
-
-  claim every cohort: Cohort {
-    if cohort.is_named_by(variants) and cohort.lives_in(cohorts).size > 0 { result.has(cohort) }
-  }
-
-  var named = NamedCohorts()
-  for variant_id, by_condition in cohorts {
-    invariant every cohort: Cohort {
-      if cohort.is_named_by(variants) and cohort.lives_in(cohorts).size > 0 {
-        named.has(cohort) or _rest.has(cohort.variant_id)
-      }
-    }
-
-    Variant { supplier, revision, .. } =
-      variants.get(variant_id) else panic("only these variants were asked for")
-    spec before = named
-    for condition, lives in by_condition {
-      invariant every cohort: Cohort {
-        if before.has(cohort) { named.has(cohort) }
-      }
-
-      invariant every name: Text {
-        if by_condition.has(name) and not _rest.has(name) {
-          named.has(Cohort { variant_id, supplier, revision, condition: name })
-        }
-      }
-
-      named[Cohort { variant_id, supplier, revision, condition }] = lives
-    }
-  }
-
-  named
-}
-
-// The parts of each chosen cohort, once, and no others.
-spec fn lives_where(cohorts: NamedCohorts, is_chosen: fn(Cohort) -> Bool) -> [Life] {
-  cohorts.entry_list().filter(each => is_chosen(each.key)).flat_map(each => each.value)
-}
-
-fn pool(cohorts: NamedCohorts, is_included: fn(Cohort) -> Bool) -> List<Life> {
-  claim result == lives_where(cohorts, is_included)
-
-  var pooled = List<Life>()
-  for cohort, lives in cohorts {
-    if is_included(cohort) { pooled.extend(lives) }
-  }
-
-  pooled
 }
 
 // ## A group's summary
@@ -240,8 +174,8 @@ fn show_survival(
   id: Int,
   query: http.Later<Filter>,
 ) -> SurvivalTable {
-  (policy, cohorts) = load(analyst, id, inputs.exact_query(request, query))
-  request.compute(() => survival_table(pool(cohorts, _ => true), policy))
+  (policy, _, cohorts) = load(analyst, id, inputs.exact_query(request, query))
+  request.compute(() => survival_table(pool(cohorts, all_cohorts(cohorts)), policy))
 }
 
 // ## Comparing groups
@@ -251,10 +185,11 @@ type Factor = supplier | revision | condition
 // What sets a group apart. Each supplier numbers its own revisions, so a revision has both.
 data Label { name: Text, supplier: Text? = none }
 
-fn label_of(cohort: Cohort, by: Factor) -> Label {
+fn label_of(cohort: Cohort, variants: Variants, by: Factor) -> Label {
+  variant = variants.get(cohort.variant_id) else panic("only these variants were asked for")
   match by {
-    :supplier => Label { name: cohort.supplier }
-    :revision => Label { name: cohort.revision, supplier: cohort.supplier }
+    :supplier => Label { name: variant.supplier }
+    :revision => Label { name: variant.revision, supplier: variant.supplier }
     :condition => Label { name: cohort.condition }
   }
 }
@@ -263,51 +198,74 @@ data Grouping is http.Query { by: Factor, filter: format.Flat<Filter> }
 data Group is Json { label: format.Flat<Label>, summary: Summary, versus_others: LogRank }
 data Comparison is Json { policy: Policy, groups: List<Group> }
 
-spec fn is_in_group(cohort: Cohort, by: Factor, label: Label) -> Bool {
-  (by is :supplier and label.name == cohort.supplier and label.supplier is none)
-    or (by is :revision and label.name == cohort.revision and label.supplier == cohort.supplier)
-    or (by is :condition and label.name == cohort.condition and label.supplier is none)
+spec fn Label.has(self, cohort: Cohort, variants: Variants, by: Factor) -> Bool {
+  variant = variants.get(cohort.variant_id) else return false
+  (by is :supplier and @name == variant.supplier and @supplier is none)
+    or (by is :revision and @name == variant.revision and @supplier == variant.supplier)
+    or (by is :condition and @name == cohort.condition and @supplier is none)
 }
 
-fn group_labels(cohorts: NamedCohorts, by: Factor) -> List<Label> {
-  claim every cohort, _ in cohorts { result.count(label => is_in_group(cohort, by, label)) == 1 }
+// Returns each group's cohorts.
+fn split(all: [Cohort], variants: Variants, by: Factor) -> Map<Label, List<Cohort>> {
+  claim every cohort in all {
+    result.keys().count(label => label.has(cohort, variants, by)) == 1
+  }
 
-  labels = Set.of(cohorts.map((cohort, _) => label_of(cohort, by))).keys()
-  prove every cohort, _ in cohorts { labels.count_of(label_of(cohort, by)) == 1 }
-  prove every cohort, _ in cohorts { labels.count(label => is_in_group(cohort, by, label)) == 1 }
+  claim every label, own in result { own == all.filter(cohort => label.has(cohort, variants, by)) }
+
+  by_label = all.group_by(cohort => label_of(cohort, variants, by))
+  prove every cohort in all {
+    variants.has(cohort.variant_id)
+      and by_label.keys().count_of(label_of(cohort, variants, by)) == 1
+  }
+
+  by_label
+}
+
+fn in_order(labels: [Label]) -> List<Label> {
   labels.sorted_by(label => (label.supplier else "", label.name))
 }
 
-fn compare_groups(cohorts: NamedCohorts, by: Factor, policy: Policy) -> Comparison {
+fn compare_groups(cohorts: Cohorts, variants: Variants, by: Factor, policy: Policy) -> Comparison {
   claim result.policy == policy
-  claim every cohort, _ in cohorts {
-    result.groups.count(group => is_in_group(cohort, by, group.label.value)) == 1
+  claim every cohort in all_cohorts(cohorts) {
+    result.groups.count(group => group.label.value.has(cohort, variants, by)) == 1
   }
 
   claim every group in result.groups {
-    lives = lives_where(cohorts, cohort => is_in_group(cohort, by, group.label.value))
+    own = all_cohorts(cohorts).filter(cohort => group.label.value.has(cohort, variants, by))
+    lives = lives_among(cohorts, own)
     group.summary.counts(lives) and group.summary.suggestion.is_supported(lives, policy)
   }
 
   claim every group in result.groups {
-    lives = pool(cohorts, cohort => label_of(cohort, by) == group.label.value)
-    group.summary.suggestion == suggestion(advice.assess(lives, policy).advice)
+    own = all_cohorts(cohorts).filter(cohort => group.label.value.has(cohort, variants, by))
+    group.summary.suggestion == suggestion(advice.assess(pool(cohorts, own), policy).advice)
   }
 
   // Each supplier numbers its own revisions, so no group of those has two suppliers' parts.
   claim every group in result.groups {
     Label { name, supplier } = group.label.value
-    lives = lives_where(cohorts, cohort => supplier == cohort.supplier and name == cohort.revision)
-    if by is :revision { group.summary.counts(lives) }
+    own = all_cohorts(cohorts).filter(cohort => {
+      variants.get(cohort.variant_id) is some(its)
+        and supplier == its.supplier
+        and name == its.revision
+    })
+
+    if by is :revision { group.summary.counts(lives_among(cohorts, own)) }
   }
 
   // No part is lost between the groups, or counted in two.
-  claim result.groups.sum(group => group.summary.parts) == cohorts.values().sum(lives => lives.size)
+  claim result.groups.sum(group => group.summary.parts)
+    == lives_among(cohorts, all_cohorts(cohorts)).size
 
-  pooled = survival.estimate(pool(cohorts, _ => true))
-  labels = group_labels(cohorts, by)
+  all = all_cohorts(cohorts)
+  pooled = survival.estimate(pool(cohorts, all))
+  by_label = split(all, variants, by)
+  labels = in_order(by_label.keys())
+  prove every cohort in all { labels.count(label => label.has(cohort, variants, by)) == 1 }
   groups = labels.map(label => {
-    lives = pool(cohorts, cohort => label_of(cohort, by) == label)
+    lives = pool(cohorts, by_label[label])
     assessment = advice.assess(lives, policy)
     versus_others = statistics.log_rank(assessment.steps, pooled)
     Group { label: format.Flat(label), summary: summarize(lives, assessment), versus_others }
@@ -315,32 +273,47 @@ fn compare_groups(cohorts: NamedCohorts, by: Factor, policy: Policy) -> Comparis
 
   prove groups.map(group => group.label.value) == labels
   prove every i, label in labels {
-    groups[i].summary.parts == group_size(cohorts.entry_list(), by, label)
+    groups[i].summary.parts == group_size(cohorts, all, variants, by, label)
   }
 
   prove groups.map(group => group.summary.parts)
-    == labels.map(label => group_size(cohorts.entry_list(), by, label))
-  proof group_sizes_add_up(cohorts.entry_list(), by, labels)
+    == labels.map(label => group_size(cohorts, all, variants, by, label))
+  proof group_sizes_add_up(cohorts, all, variants, by, labels)
   prove groups.sum(group => group.summary.parts)
-    == labels.sum(label => group_size(cohorts.entry_list(), by, label))
+    == labels.sum(label => group_size(cohorts, all, variants, by, label))
   Comparison { policy, groups }
 }
 
-spec fn group_size(cohorts: [MapEntry<Cohort, List<Life>>], by: Factor, label: Label) -> Int {
-  cohorts.filter(each => is_in_group(each.key, by, label)).flat_map(each => each.value).size
+spec fn group_size(
+  cohorts: Cohorts,
+  among: [Cohort],
+  variants: Variants,
+  by: Factor,
+  label: Label,
+) -> Int {
+  lives_among(cohorts, among.filter(cohort => label.has(cohort, variants, by))).size
 }
 
-proof fn group_sizes_add_up(cohorts: [MapEntry<Cohort, List<Life>>], by: Factor, labels: [Label]) {
-  require every each in cohorts { labels.count(label => is_in_group(each.key, by, label)) == 1 }
-  claim labels.sum(label => group_size(cohorts, by, label)) == cohorts.sum(each => each.value.size)
+proof fn group_sizes_add_up(
+  cohorts: Cohorts,
+  among: [Cohort],
+  variants: Variants,
+  by: Factor,
+  labels: [Label],
+) {
+  require every cohort in among { labels.count(label => label.has(cohort, variants, by)) == 1 }
+  claim labels.sum(label => group_size(cohorts, among, variants, by, label))
+    == lives_among(cohorts, among).size
 
-  last = cohorts.last() else return
-  earlier = cohorts[..cohorts.size - 1]
-  group_sizes_add_up(earlier, by, labels)
+  last = among.last() else return
+  earlier = among[..among.size - 1]
+  group_sizes_add_up(cohorts, earlier, variants, by, labels)
 
-  prove labels.sum(label => group_size(cohorts, by, label))
-    == labels.sum(label => group_size(earlier, by, label))
-      + labels.sum(label => if is_in_group(last.key, by, label) { last.value.size } else { 0 })
+  size = fleet.lives_in(cohorts, last.variant_id, last.condition).size
+  prove lives_among(cohorts, among).size == lives_among(cohorts, earlier).size + size
+  prove labels.sum(label => group_size(cohorts, among, variants, by, label))
+    == labels.sum(label => group_size(cohorts, earlier, variants, by, label))
+      + labels.sum(label => if label.has(last, variants, by) { size } else { 0 })
 }
 
 fn show_comparison(
@@ -350,6 +323,6 @@ fn show_comparison(
   query: http.Later<Grouping>,
 ) -> Comparison {
   grouping = inputs.exact_query(request, query)
-  (policy, cohorts) = load(analyst, id, grouping.filter.value)
-  request.compute(() => compare_groups(cohorts, grouping.by, policy))
+  (policy, variants, cohorts) = load(analyst, id, grouping.filter.value)
+  request.compute(() => compare_groups(cohorts, variants, grouping.by, policy))
 }

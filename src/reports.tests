@@ -156,11 +156,11 @@ test "two suppliers' revisions of the same name are compared as two groups" {
 
 test "revisions are ordered by supplier, and then by name" {
   unsorted: [(Str, Str)] = [("Brandt", "A"), ("Adler", "C"), ("Adler Nord", "A"), ("Adler", "B")]
-  cohorts: NamedCohorts = Map.of(unsorted, ((supplier, revision)) => {
-    (Cohort { variant_id: 1, supplier, revision, condition: "dry" }, List<Life>())
-  })
-
-  expect group_labels(cohorts, :revision).map(label => "{label.supplier else "?"} {label.name}")
+  var variants = Variants()
+  for id, (supplier, revision) in unsorted { variants[id] = Variant { id, supplier, revision } }
+  cohorts = variants.keys().map(variant_id => Cohort { variant_id, condition: "dry" })
+  labels = in_order(split(cohorts, variants, :revision).keys())
+  expect labels.map(label => "{label.supplier else "?"} {label.name}")
     == ["Adler B", "Adler C", "Adler Nord A", "Brandt A"]
 }
 
