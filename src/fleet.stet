@@ -11,6 +11,13 @@ pub data Cohort { variant_id: Int, condition: Text }
 // find. search.
 pub type Cohorts = Map<Int, Map<Text, List<Life>>>
 
+pub spec fn lives_in(cohorts: Cohorts, variant_id: Int, condition: Text) -> [Life] {
+  by_condition = cohorts.get(variant_id) else return []
+  if by_condition.get(condition) is some(lives) { lives } else { [] }
+}
+
+// ## Reading the fleet
+
 pub data Observation is Row { machine_id: Int, variant_id: Int, condition: Text, span: Span }
 pub data FleetPart is Row { id: Int, observation: Observation }
 pub data FleetMachine is Row { id: Int, hours: Int? }
@@ -21,41 +28,62 @@ type Hours = Map<Int, Int?>
 // No more of the parts' rows than this are in memory at a time.
 const batch_size = 100_000
 
-// Reads the parts of some variants, in one working condition or in all of them.
+// Reads the parts of some variants, in one working condition or in all of them. Batches keep memory
+// bounded, but they go through every part and machine in the fleet, however few are wanted. So
+// parts that fit in one batch are read at once, which lets Postgres use its index of variants.
 pub fn load(edit tx: Tx, viewer: Viewer, variant_ids: [Int], condition: Str? = none) -> Cohorts {
-  (all, machines) = (access.whole_fleet(viewer), access.fleet_hours(viewer))
-  var parts = all.where("variant_id = any({variant_ids})")
+  var parts = access.whole_fleet(viewer).where("variant_id = any({variant_ids})")
   if condition is some(name) { parts = parts.where("condition = {name}") }
 
-  var cohorts = Cohorts()
-  if tx.one<Int>("select variant_id from {parts} limit 1 offset {batch_size}") is none {
-    few = tx.all<Observation>("select * from {parts}")
-    ids = Set.of(few.map(part => part.machine_id)).keys()
-    add_parts(edit cohorts, few, load_hours(edit tx, machines.where("id = any({ids})")))
-    return cohorts
+  if fit_in_one_batch(edit tx, parts) {
+    load_at_once(edit tx, viewer, parts)
+  } else {
+    load_in_batches(edit tx, viewer, parts)
   }
+}
 
-  // Each batch is a range of ids. Paging with `order by` and `limit` takes over twice as long, and
-  // a join would read the machines again for each batch.
-  hours = load_hours(edit tx, machines)
-  var next = tx.one<Int>("select id from {all} order by id limit 1")
-  while next is some(first) {
-    end = first + batch_size
+// It asks whether any row follows a full batch. Unlike a count, that stops as soon as it finds one.
+fn fit_in_one_batch(edit tx: Tx, parts: sql.Rows<FleetPart>) -> Bool {
+  tx.one<Int>("select variant_id from {parts} limit 1 offset {batch_size}") is none
+}
+
+fn load_at_once(edit tx: Tx, viewer: Viewer, parts: sql.Rows<FleetPart>) -> Cohorts {
+  observed = tx.all<Observation>("select * from {parts}")
+  ids = Set.of(observed.map(part => part.machine_id)).keys()
+  hours = load_hours(edit tx, access.fleet_hours(viewer).where("id = any({ids})"))
+  var cohorts = Cohorts()
+  add_parts(edit cohorts, observed, hours)
+  cohorts
+}
+
+fn load_in_batches(edit tx: Tx, viewer: Viewer, parts: sql.Rows<FleetPart>) -> Cohorts {
+  // A join would read the machines again for each batch.
+  hours = load_hours(edit tx, access.fleet_hours(viewer))
+  var cohorts = Cohorts()
+  for (first, end) in batch_ranges(edit tx, viewer) {
     batch = tx.all<Observation>("select * from {parts} where id >= {first} and id < {end}")
     add_parts(edit cohorts, batch, hours)
-    next = tx.one<Int>("select id from {all} where id >= {end} order by id limit 1")
   }
 
   cohorts
 }
 
-fn load_hours(edit tx: Tx, machines: sql.Rows<FleetMachine>) -> Hours {
-  Map.of(tx.all<FleetMachine>("select * from {machines}"), machine => (machine.id, machine.hours))
+// Splits all of the parts' ids into ranges of one batch, each from `first` up to but not including
+// `end`. Paging with `order by` and `limit` takes over twice as long as reading these.
+fn batch_ranges(edit tx: Tx, viewer: Viewer) -> List<(Int, Int)> {
+  all = access.whole_fleet(viewer)
+  var ranges = List<(Int, Int)>(), next = tx.one<Int>("select id from {all} order by id limit 1")
+  while next is some(first) {
+    end = first + batch_size
+    ranges.push((first, end))
+    next = tx.one<Int>("select id from {all} where id >= {end} order by id limit 1")
+  }
+
+  ranges
 }
 
-pub spec fn lives_in(cohorts: Cohorts, variant_id: Int, condition: Text) -> [Life] {
-  by_condition = cohorts.get(variant_id) else return []
-  if by_condition.get(condition) is some(lives) { lives } else { [] }
+fn load_hours(edit tx: Tx, machines: sql.Rows<FleetMachine>) -> Hours {
+  Map.of(tx.all<FleetMachine>("select * from {machines}"), machine => (machine.id, machine.hours))
 }
 
 fn Observation.life(self, hours: Hours) -> Life {
@@ -97,6 +125,18 @@ spec fn Cohort.is_in(self, cohorts: Cohorts) -> Bool {
   cohorts.get(@variant_id) is some(by_condition) and by_condition.has(@condition)
 }
 
+// The parts of each chosen cohort, once, and no others.
+pub spec fn lives_among(cohorts: Cohorts, chosen: [Cohort]) -> [Life] {
+  chosen.flat_map(cohort => lives_in(cohorts, cohort.variant_id, cohort.condition))
+}
+
+// One variant's parts, once each and no others. With no `condition`, that's in all of them.
+pub spec fn lives_of(cohorts: Cohorts, variant_id: Int, condition: Text?) -> [Life] {
+  if condition is some(name) { return lives_in(cohorts, variant_id, name) }
+  by_condition = cohorts.get(variant_id) else return []
+  by_condition.entry_list().flat_map(each => each.value)
+}
+
 pub fn cohorts_of(cohorts: Cohorts, variant_id: Int) -> List<Cohort> {
   claim every cohort: Cohort {
     result.count_of(cohort)
@@ -133,18 +173,6 @@ pub fn all_cohorts(cohorts: Cohorts) -> List<Cohort> {
   }
 
   all
-}
-
-// The parts of each chosen cohort, once, and no others.
-pub spec fn lives_among(cohorts: Cohorts, chosen: [Cohort]) -> [Life] {
-  chosen.flat_map(cohort => lives_in(cohorts, cohort.variant_id, cohort.condition))
-}
-
-// One variant's parts, once each and no others. With no `condition`, that's in all of them.
-pub spec fn lives_of(cohorts: Cohorts, variant_id: Int, condition: Text?) -> [Life] {
-  if condition is some(name) { return lives_in(cohorts, variant_id, name) }
-  by_condition = cohorts.get(variant_id) else return []
-  by_condition.entry_list().flat_map(each => each.value)
 }
 
 pub fn pool(cohorts: Cohorts, chosen: [Cohort]) -> List<Life> {
