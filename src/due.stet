@@ -6,7 +6,6 @@ import server/verbs { Verbs }
 import ./access { Viewer }
 import ./due_ages { is_due_within, limit_for, peers_of, suggested_for }
 import ./due_rows { DuePart }
-import ./failures
 import ./fleet { Cohorts }
 import ./inputs
 import ./running_parts { RunningPart }
@@ -36,8 +35,10 @@ fn list_due_parts(
     running = running_parts.load(edit tx, viewer, id)
     cohorts = running_parts.load_cohorts(edit tx, viewer, running)
     var list = request.compute(() => due_list(running, cohorts, within_hours))
-    named = failures.load(edit tx, viewer, Set.of(list.parts.map(row => row.group_age())))
-    for edit row in list.parts { row.name_failure(named) }
+    due_rows.name_failures(edit tx, viewer, visit => {
+      for edit row in list.parts { visit(edit row) }
+    })
+
     list
   })
 }
@@ -97,6 +98,12 @@ fn due_list(running: [RunningPart], cohorts: Cohorts, within_hours: Size) -> Due
   guidance = due_ages.guidance_for(running, cohorts)
   var parts = List<DuePart>(), without_suggestion = 0
   for index, part in running {
+    invariant every each in running[..index] {
+      if suggested_for(each, cohorts) is some(limit) and each.age() >= limit.hours {
+        any row in parts { row.id == each.id and row.is_due }
+      }
+    }
+
     if guidance[index].limit_at(part.hours()) is some(limit) {
       row = due_rows.due_part(part, limit)
       if row.hours_left <= within_hours { parts.push(row) }

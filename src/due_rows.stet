@@ -1,5 +1,7 @@
 // The row that a due list or a plan has for a part with a replacement age.
 import json { Json }
+import server/db { Tx }
+import ./access { Viewer }
 import ./advice { Basis, Limit }
 import ./due_ages { Peers, peers_of }
 import ./failures { Failure, Failures, GroupAge }
@@ -19,24 +21,19 @@ pub data DuePart {
   hours_left: Int,
   is_due: Bool,
   basis: Basis,
-  source: GroupAge?,  // Every row has one, but a field that JSON skips must be optional.
-  set_by: Frozen<Failure>? = none,  // It's looked up by `source`, once the rows are known.
+  set_by: SetBy,
 }
 
-pub DuePart is Json {
-  writes_null = true
-  skip source
-}
+pub DuePart is Json { writes_null = true }
 
-pub fn DuePart.group_age(self) -> read GroupAge {
-  @source else panic("due_part gives every row one")
-}
+// A row is made with the age to look for, and `name_failures` finds the failure once all of a
+// reply's rows are known.
+pub data SetBy { source: GroupAge, failure: Frozen<Failure>? = none }
 
-pub fn DuePart.name_failure(edit self, named: Failures) {
-  claim @source is some(age) and @set_by == named.get(age)
-  claim identical(self, DuePart { ..old self, set_by: @set_by })
-
-  @set_by = named.get(@group_age())
+// A reply shows just the failure, or null, and is never read back.
+pub SetBy is StandIn {
+  fn stand_in(self) -> Frozen<Failure>? { @failure }
+  fn from_stand_in(take _failure: Frozen<Failure>?) -> SetBy? { none }
 }
 
 pub spec fn DuePart.describes(self, part: RunningPart, limit: Limit) -> Bool {
@@ -51,9 +48,8 @@ pub spec fn DuePart.describes(self, part: RunningPart, limit: Limit) -> Bool {
 // Its failure will be sought at the row's own age, in the group that the age came from.
 pub spec fn DuePart.has_own_source(self, part: RunningPart) -> Bool {
   peers = peers_of(part, @basis)
-  @source is some(age)
-    and (age.variant_id, age.condition, age.hours)
-      == (peers.variant_id, peers.condition, @replace_at_hours)
+  GroupAge { variant_id, condition, hours } = @set_by.source
+  (variant_id, condition, hours) == (peers.variant_id, peers.condition, @replace_at_hours)
 }
 
 pub fn due_part(part: RunningPart, limit: Limit) -> DuePart {
@@ -72,6 +68,23 @@ pub fn due_part(part: RunningPart, limit: Limit) -> DuePart {
     hours_left: limit.hours - hours,
     is_due: hours >= limit.hours,
     basis: limit.basis,
-    source: GroupAge { variant_id, condition, hours: limit.hours },
+    set_by: SetBy { source: GroupAge { variant_id, condition, hours: limit.hours } },
   }
+}
+
+// ## Filling in `set_by`
+
+// `each_row` calls its argument on each of a reply's rows, which are too many to copy.
+pub fn name_failures(edit tx: Tx, viewer: Viewer, each_row: fn(fn(edit DuePart))) {
+  var wanted = Set<GroupAge>()
+  each_row(row => wanted.add(row.set_by.source))
+  named = failures.load(edit tx, viewer, wanted)
+  each_row(row => row.name_failure(named))
+}
+
+fn DuePart.name_failure(edit self, named: Failures) {
+  claim @set_by.source == (old @set_by).source and @set_by.failure == named.get(@set_by.source)
+  claim identical(self, DuePart { ..old self, set_by: @set_by })
+
+  @set_by.failure = named.get(@set_by.source)
 }

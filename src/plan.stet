@@ -8,7 +8,6 @@ import server/verbs { Verbs }
 import ./access { Viewer }
 import ./due_ages { Guidance, fails_early, is_due_within, limit_after, peers_of }
 import ./due_rows { DuePart }
-import ./failures
 import ./fleet { Cohorts }
 import ./inputs
 import ./pace { HoursPerDay }
@@ -60,9 +59,10 @@ fn show_plan(viewer: Viewer, request: http.Request, id: Int, query: http.Later<H
     usages = usage.load(edit tx, viewer, Set.of(running.map(part => part.machine_id)).keys())
     cohorts = running_parts.load_cohorts(edit tx, viewer, running)
     var plan = request.compute(() => service_plan(running, usages, cohorts, until))
-    named =
-      failures.load(edit tx, viewer, Set.of(plan.parts.map(row => row.part.value.group_age())))
-    for edit row in plan.parts { row.part.value.name_failure(named) }
+    due_rows.name_failures(edit tx, viewer, visit => {
+      for edit row in plan.parts { visit(edit row.part.value) }
+    })
+
     plan
   })
 }
