@@ -2,6 +2,7 @@
 import sql { Row }
 import server/db { Tx }
 import ./access { Viewer }
+import ./fleet { batch_size }
 
 pub data Failure is Row {
   id: Int,
@@ -19,22 +20,34 @@ pub data GroupAge { variant_id: Int, condition: Text?, hours: Int }
 // Each is shared by all the rows that name it.
 pub type Failures = Map<GroupAge, Frozen<Failure>>
 
-// The choice is among the failures that the viewer may see, so it says nothing about the others.
+// The queries only find the failures at the wanted ages, and `choose_among` settles every tie. They
+// find just those that the viewer may see, so the choice says nothing about the others.
 pub fn load(edit tx: Tx, viewer: Viewer, wanted: Set<GroupAge>) -> Failures {
   (variant_ids, ages) = (wanted.map(age => age.variant_id), wanted.map(age => age.hours))
 
-  // Without the first condition, Postgres would read every part to find a rare variant's. Any
-  // number of parts can tie at an age, so it sends only the foremost in each working condition.
-  parts = tx.all<FailedPart>("""
-    select distinct on (variant_id, hours, condition) * from {access.visible_failed_parts(viewer)}
-    where variant_id = any({variant_ids})
+  // Without the first condition, Postgres would read every part to find a rare variant's.
+  failed = access.visible_failed_parts(viewer).where("""
+    variant_id = any({variant_ids})
       and (variant_id, hours) in (select * from unnest({variant_ids}::bigint[], {ages}::bigint[]))
-    order by variant_id, hours, condition, failed_at desc, id
     """)
 
   var named = Failures()
-  add_parts(edit named, parts)
+  last_id = choose_in_first_batch(edit tx, edit named, failed) else return named
+
+  // One batch nearly always has them all, but any number of parts can tie at an age.
+  for (first, end) in fleet.batch_ranges(edit tx, viewer, from: last_id + 1) {
+    batch = tx.all<FailedPart>("select * from {failed} where id >= {first} and id < {end}")
+    choose_among(edit named, batch)
+  }
+
   named
+}
+
+// Returns the batch's last id, if it's full and so more may follow.
+fn choose_in_first_batch(edit tx: Tx, edit named: Failures, failed: sql.Rows<FailedPart>) -> Int? {
+  batch = tx.all<FailedPart>("select * from {failed} order by id limit {batch_size}")
+  choose_among(edit named, batch)
+  batch.get(batch_size - 1)?.failure.id
 }
 
 spec fn FailedPart.is_at(self, age: GroupAge) -> Bool {
@@ -47,7 +60,8 @@ spec fn Failure.prevails_over(self, other: Failure) -> Bool {
   @failed_at >= other.failed_at and if @failed_at == other.failed_at { @id <= other.id }
 }
 
-fn add_parts(edit named: Failures, parts: [FailedPart]) {
+// Keeps the latest failure at each age, and of those the one with the lowest id.
+fn choose_among(edit named: Failures, parts: [FailedPart]) {
   // No part is named for an age that it didn't fail at, or for a group that it isn't in.
   claim every age: GroupAge {
     named.get(age) == (old named).get(age)

@@ -26,7 +26,7 @@ pub data FleetMachine is Row { id: Int, hours: Int? }
 type Hours = Map<Int, Int?>
 
 // No more of the parts' rows than this are in memory at a time.
-const batch_size = 100_000
+pub const batch_size = 100_000
 
 // Reads the parts of some variants, in one working condition or in all of them. Batches keep memory
 // bounded, but they go through every part and machine in the fleet, however few are wanted. So
@@ -68,11 +68,12 @@ fn load_in_batches(edit tx: Tx, viewer: Viewer, parts: sql.Rows<FleetPart>) -> C
   cohorts
 }
 
-// Splits all of the parts' ids into ranges of one batch, each from `first` up to but not including
-// `end`. Paging with `order by` and `limit` takes over twice as long as reading these.
-fn batch_ranges(edit tx: Tx, viewer: Viewer) -> List<(Int, Int)> {
+// Splits the parts' ids into ranges of one batch, each from `first` up to but not including `end`.
+// Paging with `order by` and `limit` takes over twice as long as reading these.
+pub fn batch_ranges(edit tx: Tx, viewer: Viewer, from: Int = Int.min_value()) -> List<(Int, Int)> {
   all = access.whole_fleet(viewer)
-  var ranges = List<(Int, Int)>(), next = tx.one<Int>("select id from {all} order by id limit 1")
+  var ranges = List<(Int, Int)>()
+  var next = tx.one<Int>("select id from {all} where id >= {from} order by id limit 1")
   while next is some(first) {
     end = first + batch_size
     ranges.push((first, end))
