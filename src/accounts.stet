@@ -41,7 +41,7 @@ fn add_account(admin: Admin, edit tx: Tx, new: NewAccount) -> Created<Account> {
 
   Created(row.required(tx.execute_one<Account>("""
     insert into {access.editable_accounts(admin)} (name, role, customer_id)
-    values ({new.name}, {new.role}, {new.customer_id}) returning *
+    values ({new.name.text}, {new.role}, {new.customer_id}) returning *
     """)))
 }
 

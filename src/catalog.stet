@@ -35,7 +35,7 @@ fn list_suppliers(employee: Employee, paging: Paging) -> Page<Supplier> {
 
 fn add_supplier(analyst: Analyst, edit tx: Tx, new: Listing) -> Created<Supplier> {
   added = tx.execute_one<Supplier>("""
-    insert into {access.editable_suppliers(analyst)} (name) values ({new.name})
+    insert into {access.editable_suppliers(analyst)} (name) values ({new.name.text})
     on conflict do nothing returning *
     """)
   Created(added else fail already_listed())
@@ -47,7 +47,7 @@ fn list_conditions(employee: Employee, paging: Paging) -> Page<Condition> {
 
 fn add_condition(analyst: Analyst, edit tx: Tx, new: Listing) -> Created<Condition> {
   added = tx.execute_one<Condition>("""
-    insert into {access.editable_conditions(analyst)} (name) values ({new.name})
+    insert into {access.editable_conditions(analyst)} (name) values ({new.name.text})
     on conflict do nothing returning *
     """)
   Created(added else fail already_listed())
@@ -79,7 +79,7 @@ fn list_part_types(employee: Employee, paging: Paging) -> Page<PartType> {
 fn add_part_type(analyst: Analyst, edit tx: Tx, new: NewPartType) -> Created<PartType> {
   added = tx.execute_one<PartType>("""
     insert into {access.editable_part_types(analyst)} (number, name)
-    values ({new.number}, {new.name}) on conflict do nothing returning *
+    values ({new.number.text}, {new.name.text}) on conflict do nothing returning *
     """)
   Created(added else fail already_listed())
 }
@@ -112,7 +112,7 @@ fn add_variant(analyst: Analyst, edit tx: Tx, id: Int, new: NewVariant) -> Creat
   check_supplier(edit tx, analyst.employee, new.supplier)
   added = tx.execute_one<Variant>("""
     insert into {access.editable_variants(analyst)} (part_type_id, supplier, revision)
-    values ({id}, {new.supplier}, {new.revision}) on conflict do nothing returning *
+    values ({id}, {new.supplier}, {new.revision.text}) on conflict do nothing returning *
     """)
   Created(added else fail already_listed())
 }

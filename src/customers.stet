@@ -26,7 +26,7 @@ fn add_customer(admin: Admin, edit tx: Tx, new: NewCustomer) -> Created<Customer
   Created(
     row.required(
       tx.execute_one<Customer>(
-        "insert into {access.editable_customers(admin)} (name) values ({new.name}) returning *"
+        "insert into {access.editable_customers(admin)} (name) values ({new.name.text}) returning *"
       )
     )
   )

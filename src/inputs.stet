@@ -16,16 +16,26 @@ pub type Name = Text
 
 // A name that's about to be stored for the first time. Those from before this rule may break it, so
 // an input that refers to a stored name is a plain Name.
-pub type NewName = Name
-  where is_legible(it), "can't be blank, or have a line break, a tab or a control character"
+pub type NewName { pub readonly text: Name }
 
-// For a field that may hold either, once it turns out to be new.
-pub fn check_new_name(field: Str, name: Name) {
-  _ = error.check_field(
-    field,
-    NewName.of(name),
-    "can't be blank, or have a line break, a tab or a control character",
-  )
+const unfit_name = "can't be blank, or have a line break, a tab or a control character"
+
+fn NewName.from(take name: Name) -> NewName? {
+  if is_legible(name) { NewName { text: name } } else { none }
+}
+
+// In a request, it's read as a Name and then checked.
+pub NewName is StandIn {
+  rejection = unfit_name
+  fn stand_in(self) -> Name { @text }
+  fn from_stand_in(take name: Name) -> NewName? { NewName.from(name) }
+}
+
+// A serial or a position is only new if its machine doesn't have it yet, so it's read as a Name and
+// checked here. `is_stored` is only asked about one that's unfit.
+pub fn check_new_name(field: Str, name: Name, is_stored: fn() -> Bool fails error.Error) {
+  fit = NewName.from(name)
+  if fit is none and not is_stored() { _ = error.check_field(field, fit, unfit_name) }
 }
 
 // The database's folded_name drops these.

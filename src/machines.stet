@@ -49,7 +49,7 @@ pub fn find(viewer: Viewer, edit tx: Tx, id: Int) -> Machine {
 data Details is Json, Row { serial: Name, customer_id: Int, condition: Name }
 
 fn add_machine(engineer: Engineer, edit tx: Tx, new: Details) -> Created<Machine> {
-  inputs.check_new_name("serial", new.serial)
+  inputs.check_new_name("serial", new.serial, is_stored: () => false)
   check_details(edit tx, engineer, new)
   added = tx.execute_one<Machine>("""
     insert into {access.editable_machines(engineer)} (serial, customer_id, condition)
@@ -64,7 +64,11 @@ fn change_machine(engineer: Engineer, edit tx: Tx, id: Int, patch: http.Patch<De
   machines = access.editable_machines(engineer)
   before = error.found(tx.find_for_update<Editable>(machines, id))
   details = patch.applied_to(before.details)
-  if details.serial != before.details.serial { inputs.check_new_name("serial", details.serial) }
+  inputs.check_new_name(
+    "serial",
+    details.serial,
+    is_stored: () => details.serial == before.details.serial,
+  )
   check_details(edit tx, engineer, details)
   tx.save(machines, before, Editable { id, details })
   find(engineer.employee.viewer, edit tx, id)

@@ -124,10 +124,9 @@ fn install(engineer: Engineer, edit tx: Tx, id: Int, new: Installation) -> Creat
 
 // A position that the machine already has stays usable, even if it wouldn't do as a new name.
 fn check_position(edit tx: Tx, turn: Turn, position: Name) {
-  inputs.check_new_name("position", position) catch unfit {
-    stored = tx.all<Text>("select distinct position from {access.editable_parts(turn)}")
-    if not stored.has(position) { fail unfit }
-  }
+  inputs.check_new_name("position", position, is_stored: () => {
+    tx.all<Text>("select distinct position from {access.editable_parts(turn)}").has(position)
+  })
 }
 
 fn take_turn_for_part(edit tx: Tx, engineer: Engineer, id: Int) -> Turn {
