@@ -17,6 +17,7 @@ pub type Name = Text
 // A name that's about to be stored for the first time. Those from before this rule may break it, so
 // an input that refers to a stored name is a plain Name.
 pub type NewName { pub readonly text: Name }
+  claim is_legible(@text)
 
 const unfit_name = "can't be blank, or have a line break, a tab or a control character"
 
